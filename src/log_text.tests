@@ -1,0 +1,30 @@
+import ./samples { Recipe, text_of, unpack }
+
+test "both spellings are read, and blanks and comments aren't packets" {
+  log = parse("# seat 10, ångström\r\n1 0\t.x # 1111\nX1#")
+  expect unpack(log) == [true, false, true, false, false, true]
+  expect log.lost_count() == 3
+}
+
+test "a byte order mark is skipped, and a lone CR ends a comment" {
+  expect unpack(parse("\u{feff}# note\r10")) == [true, false]
+}
+
+test "anything else is refused, with its place" {
+  expect parse("2") fails UnknownSymbol { line: 1, column: 1 }
+  expect parse("11\n# ?\n1 1,0") fails UnknownSymbol { line: 3, column: 4 }
+}
+
+test "no other byte is taken for a packet or a blank" {
+  byte = u8(each(0..256))
+  if not "10.xX# \t\r\n".bytes.has(byte) {
+    expect parse(['1', byte, '1']) fails UnknownSymbol { line: 1, column: 2 }
+  }
+}
+
+test "a log reads back as it was written, in lines of any width" (recipe: Recipe, width: u8) {
+  slots = recipe.slots()
+  log = parse(slots.chunks(Int(width) + 1).map(line => text_of(line)).join("\n"))
+  expect unpack(log) == slots
+  expect log.lost_count() == slots.count(arrived => not arrived)
+}

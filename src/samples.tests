@@ -1,0 +1,30 @@
+// Logs for tests. A plain log is a list of Bools, with true for a packet that arrived.
+import random
+import ./log_text
+import ./packet_log { PacketLog }
+
+pub fn text_of(slots: [Bool]) -> Text {
+  slots.map(arrived => if arrived { "." } else { "x" }).join("")
+}
+
+pub fn log_of(text: Str) -> PacketLog {
+  log_text.parse(text) catch e { panic("{e}") }
+}
+
+pub fn pack(slots: [Bool]) -> PacketLog { log_of(text_of(slots)) }
+
+pub fn unpack(log: PacketLog) -> List<Bool> { List.filled_by(log.size, slot => log.arrived(slot)) }
+
+// Generated lists are short, so tests draw the recipe for a log that spans many words.
+pub data Recipe { seed: u32, size: Int where 0 <= it <= 700 }
+
+// The seed also chooses how lossy the log is, and how long its bursts are.
+pub fn Recipe.slots(self) -> List<Bool> {
+  var rng = random.new(@seed), arrived = true
+  to_lost = rng.float().powi(3)
+  to_arrived = rng.float()
+  List.filled_by(@size, _ => {
+    arrived = if arrived { not rng.chance(to_lost) } else { rng.chance(to_arrived) }
+    arrived
+  })
+}
