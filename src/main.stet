@@ -3,6 +3,7 @@
 // Reads a log of received and lost packets, and prints a report on it.
 import cli
 import io
+import ./bursts { Bursts }
 import ./log_text
 import ./report
 
@@ -28,7 +29,8 @@ fn main() -> u8 {
     return io.report(bad_input, "paddle: the log has no packets")
   }
 
-  io.with_stdout(add => add(report.summary(log))) catch e {
+  output = report.summary(log) + report.bursts_section(Bursts.measure(log))
+  io.with_stdout(add => add(output)) catch e {
     return io.report(lost_output, "paddle: the report is incomplete: {e}")
   }
 

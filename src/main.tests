@@ -11,8 +11,9 @@ fn refusal(message: Str) -> CommandResult {
 
 test "the log comes from a file or from standard input" with scenarios {
   with_tool(() => {
-    expected = CommandResult { stdout: "4 packets, 1 lost (25.0%)\n" }
-    expect run_command("short.log") == expected
+    expected = run_command("short.log")
+    expect expected.exit_code == 0
+    expect expected.stdout.starts_with("4 packets, 1 lost (25.0%)\n\nBursts\n  1 burst, ")
     expect run_command("", input: "1101") == expected
     expect run_command("-", input: "1101") == expected
   })

@@ -1,0 +1,17 @@
+import ./samples { log_of }
+
+test "the histogram starts at the shortest burst, and keeps empty rows after that" {
+  expect bursts_section(Bursts.measure(log_of("xx.xxx.xxxxxxxx"))) == """
+
+    Bursts
+      3 bursts, in slots: mean 4.3, median 3, 95th percentile 8, longest 8
+       2-3  2  ##############################
+       4-7  0
+      8-15  1  ###############
+
+    """
+}
+
+test "a log with no losses has no bursts" {
+  expect bursts_section(Bursts.measure(log_of("..."))) == "\nBursts\n  None: no packet was lost.\n"
+}
