@@ -30,3 +30,15 @@ pub inline fn lowest_bits(count: Int) -> u64 {
 
   (u64(1) << count) - 1
 }
+
+// Returns the 64 bits that start at bit `shift` of `low`, and go on into `high`.
+pub inline fn window(low: u64, high: u64, shift: Int) -> u64 {
+  require 0 <= shift < 64
+  claim every k in 0..64 {
+    has_bit(result, k)
+      == if shift + k < 64 { has_bit(low, shift + k) } else { has_bit(high, shift + k - 64) }
+  } by bits
+
+  // A single shift of `high` would be by 64 when `shift` is 0.
+  (low >> shift) | ((high <<% 1) <<% (63 - shift))
+}

@@ -1,0 +1,124 @@
+// Counts the readings that layouts would have saved, 64 groups to a word.
+//
+// Imagine that every slot starts a group. For one spacing, two masks say which of those groups have
+// lost nothing so far, and which have lost just one reading. Shifting the log by one more spacing
+// lines up each group's next slot. That slot has the parity packet for this group size, and the
+// next reading for the next size, so each size costs a single pass over the masks. Only the slots
+// that really start a group are then counted.
+import ./layout { Layout, Positive }
+import ./packet_log { PacketLog, lowest_bits }
+
+// The masks cover this many words at a time, so that they stay in the fastest cache.
+const default_tile_words = 256
+
+// A group whose parity packet was due after the log's end saves nothing.
+pub fn saved(log: PacketLog, layout: Layout) -> Int {
+  saved_by_group(log, layout.spacing, layout.group, layout.group)[0]
+}
+
+// Returns what `saved` would for each group size from `smallest` to `largest`.
+pub fn saved_by_group(
+  log: PacketLog,
+  spacing: Positive,
+  smallest: Positive,
+  largest: Positive,
+  tile_words: Positive = default_tile_words,
+) -> List<Int> {
+  require smallest <= largest
+  claim result.size == largest - smallest + 1
+
+  var counts = List.filled(largest - smallest + 1, 0)
+  var intact = List.filled(min(tile_words, log.words.size), u64(0))
+  var one_lost = copy intact, rebuilt = copy intact
+  for tile_start in 0..log.size by 64 * tile_words {
+    intact.fill(u64.max_value())
+    one_lost.fill(0)
+    for readings_so_far in 0..=largest {
+      slot = tile_start + readings_so_far * spacing
+      if slot >= log.size { break }
+      words = log.words[slot / 64..]
+      width = min(intact.size, words.size - 1)
+      has_hope = add_slot(
+        words[..width + 1],
+        slot % 64,
+        edit intact[..width],
+        edit one_lost[..width],
+        edit rebuilt[..width],
+      )
+      if readings_so_far >= smallest {
+        counts[readings_so_far - smallest] += count_group_starts(
+          rebuilt[..width],
+          tile_start,
+          Layout { group: readings_so_far, spacing },
+        )
+      }
+
+      if not has_hope { break }
+    }
+  }
+
+  counts
+}
+
+// Looks at one more slot of each group, which is in `words` from bit `shift` on. `rebuilt` gets the
+// groups that a parity packet in that slot would mend, and the other masks take it as a reading.
+// Returns false once every group has lost two, since no larger group can then save anything.
+simd fn add_slot(
+  words: [u64],
+  shift: Int,
+  edit intact: [u64],
+  edit one_lost: [u64],
+  edit rebuilt: [u64],
+) -> Bool {
+  require 0 <= shift < 64
+  require words.size == intact.size + 1, one_lost.size == intact.size, rebuilt.size == intact.size
+
+  var hopeful = u64(0)
+  for i in 0..intact.size {
+    arrived = packet_log.window(words[i], words[i + 1], shift)
+    rebuilt[i] = one_lost[i] & arrived
+    one_lost[i] = rebuilt[i] | (intact[i] & ~arrived)
+    intact[i] &= arrived
+    hopeful |= intact[i] | one_lost[i]
+  }
+
+  hopeful != 0
+}
+
+// Counts the set bits whose slots start a group. Bit 0 of the mask stands for `first_slot`.
+simd fn count_group_starts(mask: [u64], first_slot: Int, layout: Layout) -> Int {
+  block = layout.delay_slots()
+  var count = 0, phase = first_slot % block
+  if block < 64 {
+    // A word has several blocks, so one mask picks out the starts of them all.
+    var starts = u64(0)
+    for bit in 0..64 by block { starts |= lowest_bits(layout.spacing) <<% bit }
+    step = 64 % block
+    for word in mask {
+      count += (word & ((starts >> phase) | (starts <<% (block - phase)))).count_ones()
+      phase += if phase + step < block { step } else { step - block }
+    }
+  } else {
+    end = 64 * mask.size
+    for start in -phase..end by block {
+      count += count_bits(mask, max(start, 0), min(start + layout.spacing, end))
+    }
+  }
+
+  count
+}
+
+// Counts the set bits in `from..to`, which is empty if `to` isn't after `from`.
+inline fn count_bits(mask: [u64], from: Int, to: Int) -> Int {
+  require 0 <= from, to <= 64 * mask.size
+
+  if to <= from { return 0 }
+  last = (to - 1) / 64
+  var count = 0, word = mask[from / 64] & ~lowest_bits(from % 64)
+  for next in mask[from / 64 + 1..last + 1] {
+    count += word.count_ones()
+    word = next
+  }
+
+  count + (word <<% (63 - (to - 1) % 64)).count_ones()
+}
