@@ -1,0 +1,83 @@
+// Tries every layout that the limits allow, and picks the best.
+import parallel
+import ./layout { Layout, Positive }
+import ./limits { Limits }
+import ./packet_log { PacketLog }
+import ./replay
+
+pub data Trial { layout: Layout, saved: Int }
+
+// The trials are in order, with the best first.
+pub data Ranking { trials: List<Trial> }
+
+pub fn rank(log: PacketLog, limits: Limits) -> Ranking {
+  claim every trial in result.trials { limits.allows(trial.layout) }
+
+  // The only layouts left out are those whose first parity packet is due after the log's end.
+  claim every layout: Layout {
+    if limits.allows(layout) and layout.group * layout.spacing < log.size {
+      any trial in result.trials { trial.layout == layout }
+    }
+  }
+
+  claim every trial in result.trials { trial.saved <= result.trials[0].saved }
+
+  smallest = limits.smallest_group() else return Ranking { trials: [] }
+  longest = min(limits.max_delay_slots(), max(log.size - 1, 0))
+  var trials = try_all(log, smallest, longest)
+
+  // A tie goes to the layout with less airtime, and then to the one with less delay.
+  trials.sort_by(trial => (-trial.saved, -trial.layout.group, trial.layout.spacing))
+  Ranking { trials }
+}
+
+// Returns none if no layout saves anything, since parity would then only waste airtime.
+pub fn Ranking.recommended(self) -> Trial? {
+  best = try @trials.first()
+  if best.saved > 0 { best } else { none }
+}
+
+// Tries each layout whose group is at least `smallest`, and whose delay is at most `longest` slots.
+fn try_all(log: PacketLog, smallest: Positive, longest: Int) -> List<Trial> {
+  require longest >= 0
+  claim every trial in result {
+    smallest <= trial.layout.group and trial.layout.group * trial.layout.spacing <= longest
+  }
+
+  claim every layout: Layout {
+    if smallest <= layout.group and layout.group * layout.spacing <= longest {
+      any trial in result { trial.layout == layout }
+    }
+  }
+
+  by_spacing =
+    parallel.filled_by(longest / smallest, at => try_spacing(log, at + 1, smallest, longest))
+  prove every layout: Layout {
+    if smallest <= layout.group and layout.group * layout.spacing <= longest {
+      layout.spacing <= by_spacing.size
+        and layout.group - smallest < by_spacing[layout.spacing - 1].size
+        and by_spacing[layout.spacing - 1][layout.group - smallest].layout == layout
+    }
+  }
+
+  by_spacing.flat_map(trials => trials)
+}
+
+fn try_spacing(log: PacketLog, spacing: Positive, smallest: Positive, longest: Int) -> List<Trial> {
+  require smallest * spacing <= longest
+  claim every trial in result {
+    smallest <= trial.layout.group and trial.layout.group * trial.layout.spacing <= longest
+  }
+
+  claim every group: Positive {
+    if smallest <= group and group * spacing <= longest {
+      group - smallest < result.size
+        and result[group - smallest].layout == Layout { group, spacing }
+    }
+  }
+
+  counts = replay.saved_by_group(log, spacing, smallest, longest / spacing)
+  List.filled_by(counts.size, at => {
+    Trial { layout: Layout { group: smallest + at, spacing }, saved: counts[at] }
+  })
+}
