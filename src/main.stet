@@ -1,19 +1,32 @@
-// paddle [LOG]
+// paddle [LOG] --interval TIME --max-delay TIME --max-airtime PERCENT
 //
-// Reads a log of received and lost packets, and prints a report on it.
+// Reads a log of received and lost packets, and recommends a parity layout.
 import cli
 import io
 import ./bursts { Bursts }
+import ./limits { Delay, Interval, Limits, Percent }
 import ./log_text
 import ./report
+import ./search
 
 // Picks the parity layout that would have saved the most readings in a packet-loss log.
 // The log has 1 or . for each received packet, and 0 or x for each lost one.
 data Options {
   log: cli.FileOrDash?,  // the log, or standard input if there's none
+  interval: Interval,    // the time between readings, such as 10ms
+  max_delay: Delay,      // how late a saved reading may be, such as 500ms
+  max_airtime: Percent,  // how many parity packets may be sent per 100 readings
+  top: Rows = 5,         // how many layouts to list
 }
 
-Options is cli.Cli { log as "LOG" }
+type Rows = Int where it >= 1, "must be at least 1"
+
+Options is cli.Cli {
+  log as "LOG",
+  interval as "--interval TIME",
+  max_delay as "--max-delay TIME",
+  max_airtime as "--max-airtime PERCENT"
+}
 
 const bad_input: u8 = 2
 const lost_output: u8 = 3
@@ -29,7 +42,22 @@ fn main() -> u8 {
     return io.report(bad_input, "paddle: the log has no packets")
   }
 
-  output = report.summary(log) + report.bursts_section(Bursts.measure(log))
+  limits = Limits {
+    interval: options.interval,
+    max_delay: options.max_delay,
+    max_airtime: options.max_airtime,
+  }
+
+  ranking = search.rank(log, limits)
+  output = report.summary(log)
+    + report.bursts_section(Bursts.measure(log))
+    + report.layouts_section(
+      ranking,
+      log.lost_count(),
+      limits,
+      min(options.top, ranking.trials.size),
+    )
+    + report.recommendation_section(ranking, limits)
   io.with_stdout(add => add(output)) catch e {
     return io.report(lost_output, "paddle: the report is incomplete: {e}")
   }

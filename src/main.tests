@@ -1,6 +1,8 @@
 // These tests run the real main on a simulated machine.
 import server/scenarios { CommandResult, run_command }
 
+const usual = "--interval 10ms --max-delay 120ms --max-airtime 34"
+
 fn with_tool(scene: fn()) {
   scenarios.run(main, autostart: false, files: [("short.log", "..x.\n")], scene)
 }
@@ -11,20 +13,66 @@ fn refusal(message: Str) -> CommandResult {
 
 test "the log comes from a file or from standard input" with scenarios {
   with_tool(() => {
-    expected = run_command("short.log")
+    expected = run_command("short.log {usual}")
     expect expected.exit_code == 0
     expect expected.stdout.starts_with("4 packets, 1 lost (25.0%)\n\nBursts\n  1 burst, ")
-    expect run_command("", input: "1101") == expected
-    expect run_command("-", input: "1101") == expected
+    expect run_command(usual, input: "1101") == expected
+    expect run_command("- {usual}", input: "1101") == expected
   })
 }
 
 test "a log that's missing, empty or damaged is refused" with scenarios {
   with_tool(() => {
-    expect run_command("nowhere") == refusal("\"nowhere\": no such file or folder")
-    expect run_command("", input: "# nothing\n") == refusal("the log has no packets")
-    expect run_command("", input: "11\n1?") == refusal(
+    expect run_command("nowhere {usual}") == refusal("\"nowhere\": no such file or folder")
+    expect run_command(usual, input: "# nothing\n") == refusal("the log has no packets")
+    expect run_command(usual, input: "11\n1?") == refusal(
       "line 2, column 2: expected 1 or . for a received packet, or 0 or x for a lost one"
     )
+  })
+}
+
+// With 3 by 3, a group and its parity meet each dip just once. With 5 by 2, only the odd slots do.
+test "the best layouts are listed, and the first is recommended" with scenarios {
+  with_tool(() => {
+    run = run_command("{usual} --top 2", input: "xxx.........".repeat(20))
+    expect run.exit_code == 0
+    expect run.stdout.ends_with("""
+      Layouts
+        Tried 17 layouts within 120ms of delay and 34% extra airtime.
+        group  spacing  delay  airtime  saved  of lost
+            3        3   90ms    33.3%     60   100.0%
+            5        2  100ms    20.0%     20    33.3%
+
+      Recommendation
+        Groups of 3 readings, spaced 3 slots apart, with one parity packet each.
+        That takes 33.3% extra airtime, and a saved reading is at most 90ms late.
+
+      """)
+  })
+}
+
+test "it says why when no parity is recommended" with scenarios {
+  with_tool(() => {
+    expect run_command(usual, input: "x".repeat(99)).stdout
+      .contains("No parity. No layout within the limits would have saved")
+    expect run_command(
+      "--interval 10ms --max-delay 30ms --max-airtime 25",
+      input: "x...".repeat(99),
+    ).stdout.contains("No parity. No layout meets both limits")
+  })
+}
+
+test "a limit that's missing or impossible is refused" with scenarios {
+  (options, message) = each(
+    ("--max-delay 1s --max-airtime 25", "--interval"),
+    ("--interval 0s --max-delay 1s --max-airtime 25", "must be more than 0"),
+    ("--interval 1s --max-delay=-1s --max-airtime 25", "--max-delay"),
+    ("--interval 1s --max-delay 1s --max-airtime=-1", "can't be negative"),
+    ("--interval 1s --max-delay 1s --max-airtime 33.335", "--max-airtime"),
+    ("--interval 1s --max-delay 1s --max-airtime 25 --top 0", "must be at least 1"),
+  )
+  with_tool(() => {
+    run = run_command("short.log {options}")
+    expect run.exit_code == 2 and run.stdout == "" and run.stderr.contains(message)
   })
 }

@@ -1,7 +1,10 @@
 // Words the results for the terminal.
 import unicode
 import ./bursts { Bursts }
+import ./layout { Layout }
+import ./limits { Limits }
 import ./packet_log { PacketLog }
+import ./search { Ranking, Trial }
 
 const widest_bar = 30
 
@@ -47,6 +50,49 @@ fn histogram(bursts: Bursts) -> Text {
 
   unicode.format_table(rows, [:right, :right])
 }
+
+pub fn layouts_section(ranking: Ranking, lost: Int, limits: Limits, top: Size) -> Text {
+  airtime = limits.max_airtime.text().without_trailing_zeros()
+  tried = "Tried {counted(ranking.trials.size, "layout")} within {limits.max_delay} of delay and {airtime}% extra airtime."
+  shown = ranking.trials.first_items(top).filter(trial => trial.saved > 0)
+  if shown.is_empty() { return section("Layouts", tried) }
+
+  var rows: List<List<Text>> = [["group", "spacing", "delay", "airtime", "saved", "of lost"]]
+  for trial in shown {
+    rows.push([
+      "{trial.layout.group}",
+      "{trial.layout.spacing}",
+      "{delay(trial.layout, limits)}",
+      percent(1, trial.layout.group),
+      trial.saved.with_commas(),
+      percent(trial.saved, lost),
+    ])
+  }
+
+  section("Layouts", "{tried}\n{unicode.format_table(rows, [unicode.Align.right; 6])}")
+}
+
+pub fn recommendation_section(ranking: Ranking, limits: Limits) -> Text {
+  section(
+    "Recommendation",
+    if ranking.recommended() is some(best) {
+      advice(best.layout, limits)
+    } else if ranking.trials.is_empty() {
+      "No parity. No layout meets both limits and is short enough to replay on this log."
+    } else {
+      "No parity. No layout within the limits would have saved a reading."
+    },
+  )
+}
+
+fn advice(layout: Layout, limits: Limits) -> Text {
+  """
+    Groups of {counted(layout.group, "reading")}, spaced {counted(layout.spacing, "slot")} apart, with one parity packet each.
+    That takes {percent(1, layout.group)} extra airtime, and a saved reading is at most {delay(layout, limits)} late.
+    """
+}
+
+fn delay(layout: Layout, limits: Limits) -> Duration { limits.interval * layout.delay_slots() }
 
 fn section(title: Str, body: Str) -> Text {
   "\n{title}\n" + body.lines().map(line => "  {line.trim_end()}\n").join("")

@@ -18,11 +18,13 @@ expect_text() {
   grep -qF -- "$2" "$1" || { echo "expected '$2' in $1, but got: $(cat "$1")"; exit 1; }
 }
 
+limits='--interval 10ms --max-delay 500ms --max-airtime 25'
+
 echo '..x.' > short.log
-expect_exit 0 "$PROGRAM" short.log
+expect_exit 0 "$PROGRAM" short.log $limits
 expect_text out '4 packets, 1 lost'
 
-expect_exit 2 "$PROGRAM" missing
+expect_exit 2 "$PROGRAM" missing $limits
 expect_text err 'no such file or folder'
 
 expect_exit 0 "$PROGRAM" --help
