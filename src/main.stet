@@ -3,11 +3,10 @@
 // Reads a log of received and lost packets, and recommends a parity layout.
 import cli
 import io
-import ./bursts { Bursts }
 import ./limits { Delay, Interval, Limits, Percent }
 import ./log_text
+import ./plan { Plan, Share }
 import ./report
-import ./search
 
 // Picks the parity layout that would have saved the most readings in a packet-loss log.
 // The log has 1 or . for each received packet, and 0 or x for each lost one.
@@ -16,6 +15,7 @@ data Options {
   interval: Interval,    // the time between readings, such as 10ms
   max_delay: Delay,      // how late a saved reading may be, such as 500ms
   max_airtime: Percent,  // how many parity packets may be sent per 100 readings
+  withhold: Share = 25,  // how much of the log's end to keep for the test
   top: Rows = 5,         // how many layouts to list
 }
 
@@ -25,7 +25,8 @@ Options is cli.Cli {
   log as "LOG",
   interval as "--interval TIME",
   max_delay as "--max-delay TIME",
-  max_airtime as "--max-airtime PERCENT"
+  max_airtime as "--max-airtime PERCENT",
+  withhold as "--withhold PERCENT"
 }
 
 const bad_input: u8 = 2
@@ -38,8 +39,11 @@ fn main() -> u8 {
   }
 
   log = log_text.parse(text) catch e { return io.report(bad_input, "paddle: {e}") }
-  if log.size == 0 {
-    return io.report(bad_input, "paddle: the log has no packets")
+  if plan.learning_size(log.size, options.withhold) == 0 {
+    return io.report(
+      bad_input,
+      "paddle: the log is too short to withhold a stretch and learn from the rest",
+    )
   }
 
   limits = Limits {
@@ -48,16 +52,7 @@ fn main() -> u8 {
     max_airtime: options.max_airtime,
   }
 
-  ranking = search.rank(log, limits)
-  output = report.summary(log)
-    + report.bursts_section(Bursts.measure(log))
-    + report.layouts_section(
-      ranking,
-      log.lost_count(),
-      limits,
-      min(options.top, ranking.trials.size),
-    )
-    + report.recommendation_section(ranking, limits)
+  output = report.write(Plan.make(log, limits, options.withhold), limits, options.top)
   io.with_stdout(add => add(output)) catch e {
     return io.report(lost_output, "paddle: the report is incomplete: {e}")
   }

@@ -15,7 +15,9 @@ test "the log comes from a file or from standard input" with scenarios {
   with_tool(() => {
     expected = run_command("short.log {usual}")
     expect expected.exit_code == 0
-    expect expected.stdout.starts_with("4 packets, 1 lost (25.0%)\n\nBursts\n  1 burst, ")
+    expect expected.stdout.starts_with(
+      "Learning from the first 3 packets (30ms), with 1 lost (33.3%).\n"
+    )
     expect run_command(usual, input: "1101") == expected
     expect run_command("- {usual}", input: "1101") == expected
   })
@@ -24,7 +26,8 @@ test "the log comes from a file or from standard input" with scenarios {
 test "a log that's missing, empty or damaged is refused" with scenarios {
   with_tool(() => {
     expect run_command("nowhere {usual}") == refusal("\"nowhere\": no such file or folder")
-    expect run_command(usual, input: "# nothing\n") == refusal("the log has no packets")
+    expect run_command(usual, input: each("# nothing\n", "1"))
+      == refusal("the log is too short to withhold a stretch and learn from the rest")
     expect run_command(usual, input: "11\n1?") == refusal(
       "line 2, column 2: expected 1 or . for a received packet, or 0 or x for a lost one"
     )
@@ -32,9 +35,12 @@ test "a log that's missing, empty or damaged is refused" with scenarios {
 }
 
 // With 3 by 3, a group and its parity meet each dip just once. With 5 by 2, only the odd slots do.
-test "the best layouts are listed, and the first is recommended" with scenarios {
+test "the best layouts are listed, and the first is recommended and tested" with scenarios {
   with_tool(() => {
-    run = run_command("{usual} --top 2", input: "xxx.........".repeat(20))
+    run = run_command(
+      "{usual} --top 2 --withhold 20",
+      input: "xxx.........".repeat(20) + "xxxx........".repeat(5),
+    )
     expect run.exit_code == 0
     expect run.stdout.ends_with("""
       Layouts
@@ -46,6 +52,11 @@ test "the best layouts are listed, and the first is recommended" with scenarios 
       Recommendation
         Groups of 3 readings, spaced 3 slots apart, with one parity packet each.
         That takes 33.3% extra airtime, and a saved reading is at most 90ms late.
+        The layout saves 60 of 60 lost readings (100.0%), which leaves 0.0% missing.
+
+      Withheld stretch
+        The last 60 packets (600ms), with 20 lost (33.3%).
+        The layout saves 10 of 20 lost readings (50.0%), which leaves 16.7% missing.
 
       """)
   })
@@ -69,7 +80,9 @@ test "a limit that's missing or impossible is refused" with scenarios {
     ("--interval 1s --max-delay=-1s --max-airtime 25", "--max-delay"),
     ("--interval 1s --max-delay 1s --max-airtime=-1", "can't be negative"),
     ("--interval 1s --max-delay 1s --max-airtime 33.335", "--max-airtime"),
-    ("--interval 1s --max-delay 1s --max-airtime 25 --top 0", "must be at least 1"),
+    ("{usual} --withhold 0", "must be from 1 to 99"),
+    ("{usual} --withhold 100", "must be from 1 to 99"),
+    ("{usual} --top 0", "must be at least 1"),
   )
   with_tool(() => {
     run = run_command("short.log {options}")

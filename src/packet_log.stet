@@ -8,6 +8,9 @@ pub type PacketLog { pub readonly size: Size, pub readonly words: List<u64> }
 // Keeps the first `size` bits of `words`.
 pub fn PacketLog.of_words(take words: List<u64>, size: Size) -> PacketLog {
   require words.size > size / 64
+  claim result.size == size
+  claim result.words
+    == (old words)[..size / 64] + [(old words)[size / 64] & lowest_bits(size % 64), 0]
 
   var kept = words
   kept.truncate(size / 64 + 1)
@@ -23,6 +26,58 @@ pub fn PacketLog.arrived(self, slot: Int) -> Bool {
 }
 
 pub fn PacketLog.lost_count(self) -> Int { @size - @words.sum(word => word.count_ones()) }
+
+// Returns the slots before `end`, as a log that has nothing of the later ones.
+pub fn PacketLog.before(self, end: Size) -> PacketLog {
+  require end <= @size
+  claim result.size == end
+  claim every slot in 0..end { result.arrived(slot) == @arrived(slot) }
+
+  PacketLog.of_words(@words[..end / 64 + 1], end)
+}
+
+pub proof fn later_slots_leave_no_trace(a: PacketLog, b: PacketLog, end: Size) {
+  require end <= a.size, end <= b.size, every slot in 0..end { a.arrived(slot) == b.arrived(slot) }
+  claim identical(a.before(end), b.before(end))
+
+  last = end / 64
+  prove every i in 0..last { a.words[i] == b.words[i] } by {
+    prove every k in 0..64 { has_bit(a.words[i], k) == has_bit(b.words[i], k) } by {
+      prove a.arrived(64 * i + k) == b.arrived(64 * i + k)
+    }
+
+    same_bits(a.words[i], b.words[i])
+  }
+
+  prove every k in 0..end % 64 { has_bit(a.words[last], k) == has_bit(b.words[last], k) } by {
+    prove a.arrived(64 * last + k) == b.arrived(64 * last + k)
+  }
+
+  same_low_bits(a.words[last], b.words[last], end % 64)
+}
+
+proof fn same_bits(a: u64, b: u64) {
+  require every k in 0..64 { has_bit(a, k) == has_bit(b, k) }
+  claim a == b by bits
+}
+
+proof fn same_low_bits(a: u64, b: u64, count: Int) {
+  require 0 <= count < 64, every k in 0..64 { k >= count or has_bit(a, k) == has_bit(b, k) }
+  claim a & lowest_bits(count) == b & lowest_bits(count) by bits
+}
+
+// Returns the slots from `start` on.
+pub fn PacketLog.from(self, start: Size) -> PacketLog {
+  require start <= @size
+  claim result.size == @size - start
+  claim every slot in 0..result.size { result.arrived(slot) == @arrived(start + slot) }
+
+  size = @size - start
+  first = start / 64
+  words =
+    List.filled_by(size / 64 + 1, i => window(@words[first + i], @words[first + i + 1], start % 64))
+  PacketLog.of_words(words, size)
+}
 
 // Returns a word with its lowest `count` bits set.
 pub inline fn lowest_bits(count: Int) -> u64 {

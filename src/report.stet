@@ -1,19 +1,24 @@
 // Words the results for the terminal.
 import unicode
 import ./bursts { Bursts }
-import ./layout { Layout }
+import ./layout { Layout, Positive }
 import ./limits { Limits }
 import ./packet_log { PacketLog }
-import ./search { Ranking, Trial }
+import ./plan { Plan }
+import ./search { Ranking }
 
 const widest_bar = 30
 
-pub fn summary(log: PacketLog) -> Text {
-  lost = log.lost_count()
-  "{counted(log.size, "packet")}, {lost.with_commas()} lost ({percent(lost, log.size)})\n"
+// Lists at most `top` layouts. Only the last section looks at the withheld stretch.
+pub fn write(plan: Plan, limits: Limits, top: Positive) -> Text {
+  "Learning from the first {losses(plan.learning, limits)}\n"
+    + bursts_section(Bursts.measure(plan.learning))
+    + layouts_section(plan.ranking, plan.learning.lost_count(), limits, top)
+    + recommendation_section(plan.ranking, plan.learning, limits)
+    + withheld_section(plan.withheld, plan.withheld_saved, limits)
 }
 
-pub fn bursts_section(bursts: Bursts) -> Text {
+fn bursts_section(bursts: Bursts) -> Text {
   count = bursts.count()
   if count == 0 { return section("Bursts", "None: no packet was lost.") }
 
@@ -51,7 +56,7 @@ fn histogram(bursts: Bursts) -> Text {
   unicode.format_table(rows, [:right, :right])
 }
 
-pub fn layouts_section(ranking: Ranking, lost: Int, limits: Limits, top: Size) -> Text {
+fn layouts_section(ranking: Ranking, lost: Int, limits: Limits, top: Positive) -> Text {
   airtime = limits.max_airtime.text().without_trailing_zeros()
   tried = "Tried {counted(ranking.trials.size, "layout")} within {limits.max_delay} of delay and {airtime}% extra airtime."
   shown = ranking.trials.first_items(top).filter(trial => trial.saved > 0)
@@ -72,24 +77,40 @@ pub fn layouts_section(ranking: Ranking, lost: Int, limits: Limits, top: Size) -
   section("Layouts", "{tried}\n{unicode.format_table(rows, [unicode.Align.right; 6])}")
 }
 
-pub fn recommendation_section(ranking: Ranking, limits: Limits) -> Text {
-  section(
-    "Recommendation",
-    if ranking.recommended() is some(best) {
-      advice(best.layout, limits)
-    } else if ranking.trials.is_empty() {
-      "No parity. No layout meets both limits and is short enough to replay on this log."
-    } else {
-      "No parity. No layout within the limits would have saved a reading."
-    },
-  )
+fn recommendation_section(ranking: Ranking, log: PacketLog, limits: Limits) -> Text {
+  advice = if ranking.recommended() is some(best) {
+    describe(best.layout, limits) + savings(best.saved, log)
+  } else if ranking.trials.is_empty() {
+    "No parity. No layout meets both limits and is short enough to replay on this log."
+  } else {
+    "No parity. No layout within the limits would have saved a reading."
+  }
+
+  section("Recommendation", advice)
 }
 
-fn advice(layout: Layout, limits: Limits) -> Text {
-  """
-    Groups of {counted(layout.group, "reading")}, spaced {counted(layout.spacing, "slot")} apart, with one parity packet each.
-    That takes {percent(1, layout.group)} extra airtime, and a saved reading is at most {delay(layout, limits)} late.
-    """
+fn withheld_section(log: PacketLog, saved: Int?, limits: Limits) -> Text {
+  outcome = if saved is some(count) { savings(count, log) } else { "There's no layout to test." }
+  section("Withheld stretch", "The last {losses(log, limits)}\n{outcome}")
+}
+
+fn describe(layout: Layout, limits: Limits) -> Text {
+  readings = counted(layout.group, "reading")
+  airtime = percent(1, layout.group)
+  "Groups of {readings}, spaced {counted(layout.spacing, "slot")} apart, with one parity packet each.\n"
+    + "That takes {airtime} extra airtime, and a saved reading is at most {delay(layout, limits)} late.\n"
+}
+
+fn losses(log: PacketLog, limits: Limits) -> Text {
+  lost = log.lost_count()
+  "{counted(log.size, "packet")} ({limits.interval * log.size}), with {lost.with_commas()} lost ({percent(lost, log.size)})."
+}
+
+fn savings(saved: Int, log: PacketLog) -> Text {
+  lost = log.lost_count()
+  if lost == 0 { return "There's nothing to save." }
+  "The layout saves {saved.with_commas()} of {counted(lost, "lost reading")} ({percent(saved, lost)}), "
+    + "which leaves {percent(lost - saved, log.size)} missing."
 }
 
 fn delay(layout: Layout, limits: Limits) -> Duration { limits.interval * layout.delay_slots() }

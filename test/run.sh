@@ -22,7 +22,7 @@ limits='--interval 10ms --max-delay 500ms --max-airtime 25'
 
 echo '..x.' > short.log
 expect_exit 0 "$PROGRAM" short.log $limits
-expect_text out '4 packets, 1 lost'
+expect_text out '3 packets (30ms), with 1 lost'
 
 expect_exit 2 "$PROGRAM" missing $limits
 expect_text err 'no such file or folder'

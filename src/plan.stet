@@ -1,0 +1,62 @@
+// Chooses a layout on the first part of a log, and tests it on the rest.
+import ./limits { Limits }
+import ./packet_log { PacketLog }
+import ./replay
+import ./search { Ranking }
+
+// How much of the log's end is withheld, as a percentage.
+pub type Share = Int where 1 <= it <= 99, "must be from 1 to 99"
+
+pub data Plan {
+  learning: PacketLog,
+  withheld: PacketLog,
+  ranking: Ranking,
+  withheld_saved: Int?,  // This is none if no layout is recommended.
+}
+
+// Each stretch is replayed as a log of its own, so no group reaches across the cut.
+pub fn Plan.make(log: PacketLog, limits: Limits, withhold: Share) -> Plan {
+  // Each slot is in exactly one of the stretches.
+  claim result.learning.size == learning_size(log.size, withhold)
+  claim result.learning.size + result.withheld.size == log.size
+  claim every slot in 0..result.learning.size { result.learning.arrived(slot) == log.arrived(slot) }
+  claim every slot in 0..result.withheld.size {
+    result.withheld.arrived(slot) == log.arrived(result.learning.size + slot)
+  }
+
+  claim if result.ranking.recommended() is some(best) {
+    limits.allows(best.layout)
+      and every trial in result.ranking.trials { trial.saved <= best.saved }
+  } else {
+    every trial in result.ranking.trials { trial.saved <= 0 }
+  }
+
+  cut = learning_size(log.size, withhold)
+  learning = log.before(cut)
+  ranking = search.rank(learning, limits)
+
+  withheld = log.from(cut)
+  withheld_saved = ranking.recommended().map(best => replay.saved(withheld, best.layout))
+  Plan { learning, withheld, ranking, withheld_saved }
+}
+
+// This rounds down, so at least the share that was asked for is withheld.
+pub fn learning_size(slots: Size, withhold: Share) -> Size {
+  claim 100 * (slots - result - 1) < withhold * slots <= 100 * (slots - result)
+
+  slots * (100 - withhold) / 100
+}
+
+// Two logs that only differ in the withheld stretch get the same ranking, and so the same advice.
+pub proof fn withheld_stretch_is_ignored(
+  a: PacketLog,
+  b: PacketLog,
+  limits: Limits,
+  withhold: Share,
+) {
+  require a.size == b.size
+  require every slot in 0..learning_size(a.size, withhold) { a.arrived(slot) == b.arrived(slot) }
+  claim Plan.make(a, limits, withhold).ranking == Plan.make(b, limits, withhold).ranking
+
+  packet_log.later_slots_leave_no_trace(a, b, learning_size(a.size, withhold))
+}

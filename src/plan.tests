@@ -1,0 +1,35 @@
+import ./plain_radio { transmit }
+import ./samples { Recipe, log_of, pack, unpack }
+
+const roomy = Limits { interval: 10ms, max_delay: 300ms, max_airtime: 50 }
+
+test "the withheld share is rounded up" {
+  expect [100, 101, 2, 1].map(slots => learning_size(slots, 25)) == [75, 75, 1, 0]
+}
+
+test "a parity packet in the withheld stretch doesn't count for the choice" {
+  // Only slots 3 and 4 could have parity for the loss in slot 2.
+  plan = Plan.make(log_of("..x..."), roomy, 50)
+  expect plan.ranking.recommended() is none and plan.withheld_saved is none
+}
+
+test "turning the withheld stretch inside out changes nothing" (recipe: Recipe, withhold: Share) {
+  slots = recipe.slots()
+  cut = slots.size - (slots.size * withhold).ceil_div(100)
+  flipped = List.filled_by(slots.size, slot => slots[slot] == (slot < cut))
+  expect Plan.make(pack(slots), roomy, withhold).ranking
+    == Plan.make(pack(flipped), roomy, withhold).ranking
+}
+
+test "both counts are what a real receiver rebuilds" (recipe: Recipe, withhold: Share) {
+  slots = recipe.slots()
+  plan = Plan.make(pack(slots), roomy, withhold)
+  (learning, withheld) = (unpack(plan.learning), unpack(plan.withheld))
+  expect learning + withheld == slots
+  expect plan.learning.lost_count() + plan.withheld.lost_count()
+    == slots.count(arrived => not arrived)
+  if plan.ranking.recommended() is some(best) {
+    expect best.saved == transmit(learning, best.layout.group, best.layout.spacing).saved
+    expect plan.withheld_saved == transmit(withheld, best.layout.group, best.layout.spacing).saved
+  }
+}
