@@ -5,14 +5,17 @@ import ./layout { Layout, Positive }
 import ./limits { Limits }
 import ./packet_log { PacketLog }
 import ./plan { Plan }
+import ./rhythm { Rhythm }
 import ./search { Ranking }
 
 const widest_bar = 30
 
 // Lists at most `top` layouts. Only the last section looks at the withheld stretch.
 pub fn write(plan: Plan, limits: Limits, top: Positive) -> Text {
+  bursts = Bursts.measure(plan.learning)
   "Learning from the first {losses(plan.learning, limits)}\n"
-    + bursts_section(Bursts.measure(plan.learning))
+    + bursts_section(bursts)
+    + rhythm_section(rhythm.find(plan.learning, bursts, limits.interval), limits.interval)
     + layouts_section(plan.ranking, plan.learning.lost_count(), limits, top)
     + recommendation_section(plan.ranking, plan.learning, limits)
     + withheld_section(plan.withheld, plan.withheld_saved, limits)
@@ -54,6 +57,20 @@ fn histogram(bursts: Bursts) -> Text {
   })
 
   unicode.format_table(rows, [:right, :right])
+}
+
+fn rhythm_section(found: Rhythm?, interval: Duration) -> Text {
+  stroke = found else return section(
+    "Rhythm",
+    "None found, in strokes of {rhythm.fastest_stroke} to {rhythm.slowest_stroke}.",
+  )
+
+  seconds = stroke.period * interval.float_seconds()
+  section(
+    "Rhythm",
+    "{(60.0 / seconds).to_fixed(1)} strokes a minute: one every {stroke.period.to_fixed(1)} slots "
+      + "({seconds.to_fixed(2)}s), with a correlation of {stroke.correlation.to_fixed(2)}.",
+  )
 }
 
 fn layouts_section(ranking: Ranking, lost: Int, limits: Limits, top: Positive) -> Text {

@@ -15,3 +15,8 @@ test "the histogram starts at the shortest burst, and keeps empty rows after tha
 test "a log with no losses has no bursts" {
   expect bursts_section(Bursts.measure(log_of("..."))) == "\nBursts\n  None: no packet was lost.\n"
 }
+
+test "a rhythm is given in strokes, slots and seconds" {
+  expect rhythm_section(Rhythm { period: 80.0, correlation: 0.9 }, 10ms)
+    == "\nRhythm\n  75.0 strokes a minute: one every 80.0 slots (0.80s), with a correlation of 0.90.\n"
+}
