@@ -1,6 +1,7 @@
 // Words the results for the terminal.
 import unicode
 import ./bursts { Bursts }
+import ./channel { Model, State }
 import ./layout { Layout, Positive }
 import ./limits { Limits }
 import ./packet_log { PacketLog }
@@ -16,6 +17,7 @@ pub fn write(plan: Plan, limits: Limits, top: Positive) -> Text {
   "Learning from the first {losses(plan.learning, limits)}\n"
     + bursts_section(bursts)
     + rhythm_section(rhythm.find(plan.learning, bursts, limits.interval), limits.interval)
+    + model_section(channel.fit(plan.learning))
     + layouts_section(plan.ranking, plan.learning.lost_count(), limits, top)
     + recommendation_section(plan.ranking, plan.learning, limits)
     + withheld_section(plan.withheld, plan.withheld_saved, limits)
@@ -71,6 +73,29 @@ fn rhythm_section(found: Rhythm?, interval: Duration) -> Text {
     "{(60.0 / seconds).to_fixed(1)} strokes a minute: one every {stroke.period.to_fixed(1)} slots "
       + "({seconds.to_fixed(2)}s), with a correlation of {stroke.correlation.to_fixed(2)}.",
   )
+}
+
+fn model_section(fitted: Model?) -> Text {
+  title = "Good and bad states"
+  model = fitted
+    else return section(title, "None found: two states explain the log no better than one does.")
+
+  rows: List<List<Text>> = [
+    ["state", "of the time", "loses", "leaves per slot", "mean stay in slots"],
+    state_row("good", model.good, 1.0 - model.bad_share()),
+    state_row("bad", model.bad, model.bad_share()),
+  ]
+  section(title, unicode.format_table(rows, [:left, :right, :right, :right, :right]))
+}
+
+fn state_row(name: Str, state: State, share: F64) -> List<Text> {
+  [
+    name,
+    as_percent(share),
+    as_percent(state.loss),
+    as_percent(state.leave),
+    state.mean_stay().to_fixed(1),
+  ]
 }
 
 fn layouts_section(ranking: Ranking, lost: Int, limits: Limits, top: Positive) -> Text {
@@ -143,5 +168,7 @@ fn counted(count: Int, noun: Str) -> Text {
 fn percent(part: Int, whole: Int) -> Text {
   require whole > 0
 
-  "{(100.0 * F64(part) / F64(whole)).to_fixed(1)}%"
+  as_percent(F64(part) / F64(whole))
 }
+
+fn as_percent(share: F64) -> Text { "{(100.0 * share).to_fixed(1)}%" }

@@ -20,3 +20,15 @@ test "a rhythm is given in strokes, slots and seconds" {
   expect rhythm_section(Rhythm { period: 80.0, correlation: 0.9 }, 10ms)
     == "\nRhythm\n  75.0 strokes a minute: one every 80.0 slots (0.80s), with a correlation of 0.90.\n"
 }
+
+test "a model has a row for each state" {
+  model = Model { good: State { loss: 0.02, leave: 0.02 }, bad: State { loss: 0.9, leave: 0.06 } }
+  expect model_section(model) == """
+
+    Good and bad states
+      state  of the time  loses  leaves per slot  mean stay in slots
+      good         75.0%   2.0%             2.0%                50.0
+      bad          25.0%  90.0%             6.0%                16.7
+
+    """
+}

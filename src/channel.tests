@@ -1,0 +1,99 @@
+import random
+import ./samples { Recipe, log_of, pack }
+
+// The textbook forward-backward pass, a slot at a time.
+fn plain_counts(slots: [Bool], chances: Events) -> (Events, F64) {
+  var forward: List<Pair> = [[0.5, 0.5]], scales = List<F64>()
+  for at, arrived in slots {
+    var next = [0.0, 0.0]
+    for a in 0..2 {
+      for b in 0..2 {
+        next[b] += forward[at][a] * chances.packets[a][Int(arrived)] * chances.moves[a][b]
+      }
+    }
+
+    scales.push(next[0] + next[1])
+    forward.push([next[0] / scales[at], next[1] / scales[at]])
+  }
+
+  var counts = Events { moves: matrix.zero, packets: matrix.zero }, backward = [1.0, 1.0]
+  for at, arrived in reverse slots {
+    var earlier = [0.0, 0.0]
+    for a in 0..2 {
+      for b in 0..2 {
+        onward = chances.packets[a][Int(arrived)] * chances.moves[a][b] * backward[b] / scales[at]
+        earlier[a] += onward
+        counts.moves[a][b] += forward[at][a] * onward
+        counts.packets[a][Int(arrived)] += forward[at][a] * onward
+      }
+    }
+
+    backward = earlier
+  }
+
+  (counts, scales.sum(scale => scale.ln()))
+}
+
+fn simulate_link(model: Model, size: Size, seed: Int) -> PacketLog {
+  var rng = random.new(seed), is_bad = false
+  pack(List.filled_by(size, _ => {
+    state = if is_bad { model.bad } else { model.good }
+    if rng.chance(state.leave) { is_bad = not is_bad }
+    not rng.chance(state.loss)
+  }))
+}
+
+fn random_row(edit rng: random.Rng) -> Pair { shares([rng.float().powi(4), rng.float().powi(4)]) }
+
+test "a byte at a time counts what a slot at a time does" (recipe: Recipe, seed: u32) {
+  var rng = random.new(seed)
+  chances = Events {
+    moves: [random_row(edit rng), random_row(edit rng)],
+    packets: [random_row(edit rng), random_row(edit rng)],
+  }
+
+  slots = recipe.slots()
+  patterns = patterns_of(pack(slots))
+  var forward = List.filled(patterns.size, even_odds)
+  (counts, likelihood) = expected_counts(patterns, chances, edit forward)
+  (expected, expected_likelihood) = plain_counts(slots, chances)
+  expect (likelihood - expected_likelihood).abs() < 1e-8
+  for a in 0..2 {
+    for b in 0..2 {
+      expect (counts.moves[a][b] - expected.moves[a][b]).abs() < 1e-8
+      expect (counts.packets[a][b] - expected.packets[a][b]).abs() < 1e-8
+    }
+  }
+}
+
+test "the fit finds the model that made a log" {
+  truth = each(
+    Model { good: State { loss: 0.02, leave: 0.02 }, bad: State { loss: 0.9, leave: 0.05 } },
+    Model { good: State { loss: 0.1, leave: 0.01 }, bad: State { loss: 0.5, leave: 0.01 } },
+    Model { good: State { loss: 0.0, leave: 0.3 }, bad: State { loss: 1.0, leave: 0.1 } },
+  )
+  model = fit(simulate_link(truth, 100_000, seed: 1)) else panic("there are two states")
+  for (found, real) in [(model.good, truth.good), (model.bad, truth.bad)] {
+    expect (found.loss - real.loss).abs() < 0.02
+    expect (found.leave / real.leave - 1.0).abs() < 0.15
+  }
+}
+
+test "losses that are independent, absent or total get no model" {
+  state = State { loss: each(0.0, 0.01, 0.3, 0.95, 1.0), leave: 0.5 }
+  expect fit(simulate_link(Model { good: state, bad: state }, 5000, seed: each(0..3))) is none
+}
+
+test "one outage in a long and otherwise perfect log" {
+  log = log_of(".".repeat(50_000) + "x".repeat(100) + ".".repeat(50_000))
+  model = fit(log) else panic("there are two states")
+  expect model.good.loss < 1e-6 and model.bad.loss > 0.999
+  expect (model.bad.mean_stay() - 100.0).abs() < 1.0
+}
+
+test "any model is made of real chances, with the bad state the worse" (recipe: Recipe) {
+  if fit(pack(recipe.slots())) is some(model) {
+    expect 0.0 < model.good.loss <= model.bad.loss <= 1.0
+    expect 0.0 < model.good.leave <= 1.0 and 0.0 < model.bad.leave <= 1.0
+  }
+}
