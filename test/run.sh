@@ -27,5 +27,16 @@ expect_text out '3 packets (30ms), with 1 lost'
 expect_exit 2 "$PROGRAM" missing $limits
 expect_text err 'no such file or folder'
 
+# The largest values that the options accept.
+echo '.x......' > one_loss.log
+expect_exit 0 "$PROGRAM" one_loss.log --interval 1us --max-delay 300000000h \
+  --max-airtime 90000000000000000 --top 9223372036854775807
+expect_text out 'Groups of 5 readings, spaced 1 slot apart'
+
+if [ -w /dev/full ]; then
+  expect_exit 3 sh -c '"$@" > /dev/full' sh "$PROGRAM" short.log $limits
+  expect_text err 'the report is incomplete'
+fi
+
 expect_exit 0 "$PROGRAM" --help
 expect_text out usage

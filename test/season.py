@@ -1,0 +1,63 @@
+#!/usr/bin/env python3
+"""Runs the built program, $PROGRAM, on two made-up hours at 500 packets a second.
+
+Its best counts, and a spread of the others, are checked by a loop over the groups.
+"""
+import os
+import random
+import re
+import subprocess
+
+SLOTS = 3_600_000
+STROKE = 400  # slots, which is 75 strokes a minute
+
+
+def paddling(seed, slots):
+    """The paddle is under for 30% of each stroke, and loses 90% of its packets there."""
+    rng = random.Random(seed)
+    symbols = []
+    while len(symbols) < slots:
+        length = round(STROKE * rng.uniform(0.95, 1.05))
+        for at in range(length):
+            symbols.append("x" if rng.random() < (0.9 if at < 0.3 * length else 0.02) else ".")
+    return "".join(symbols[:slots])
+
+
+def saved(log, group, spacing):
+    delay = group * spacing
+    return sum(
+        log[first + delay] == "." and log[first : first + delay : spacing].count("x") == 1
+        for block in range(0, len(log), delay)
+        for first in range(block, min(block + spacing, len(log) - delay))
+    )
+
+
+def plan(log):
+    options = "--interval 2ms --max-delay 2s --max-airtime 25 --top 10000".split()
+    run = subprocess.run(
+        [os.environ["PROGRAM"], *options], input=log, capture_output=True, text=True, check=True
+    )
+    return run.stdout.replace(",", "")
+
+
+log = paddling(1, SLOTS)
+learning, withheld = log[: SLOTS * 3 // 4], log[SLOTS * 3 // 4 :]
+report = plan(log)
+
+allowed = sum(1000 // group for group in range(4, 1001))
+assert f"Tried {allowed} layouts" in report
+assert abs(float(re.search(r"([\d.]+) strokes a minute", report)[1]) - 75) < 0.5
+assert abs(float(re.search(r"bad +\S+ +([\d.]+)%", report)[1]) - 90) < 0.5
+
+rows = [tuple(map(int, row)) for row in re.findall(r"(?m)^ +(\d+) +(\d+) +\S+s +\S+% +(\d+) ", report)]
+assert rows == sorted(rows, key=lambda row: (-row[2], -row[0], row[1]))
+for group, spacing, count in rows[:3] + rows[3::300]:
+    assert count == saved(learning, group, spacing), (group, spacing, count)
+
+group, spacing, _ = rows[0]
+choice, test = report.split("Withheld stretch")
+assert f"Groups of {group} readings spaced {spacing} slots apart" in choice
+assert f"saves {saved(withheld, group, spacing)} of {withheld.count('x')} lost" in test
+
+# All that's printed before the test is the same, whatever the withheld stretch holds.
+assert plan(learning + "x." * (len(withheld) // 2)).split("Withheld stretch")[0] == choice
