@@ -4,6 +4,7 @@
 // clear, and there's a spare word of them, so that a window can start at any slot.
 pub type PacketLog { pub readonly size: Size, pub readonly words: List<u64> }
   where words.size == size / 64 + 2
+  claim @words[@size / 64] >> (@size % 64) == 0 and @words[@size / 64 + 1] == 0
 
 // Keeps the first `size` bits of `words`.
 pub fn PacketLog.of_words(take words: List<u64>, size: Size) -> PacketLog {

@@ -26,6 +26,7 @@ pub fn saved_by_group(
 ) -> List<Int> {
   require smallest <= largest
   claim result.size == largest - smallest + 1
+  tested claim every at, count in result { count == mended_groups(log, smallest + at, spacing) }
 
   var counts = List.filled(largest - smallest + 1, 0)
   var intact = List.filled(min(tile_words, log.words.size), u64(0))
@@ -58,6 +59,17 @@ pub fn saved_by_group(
   }
 
   counts
+}
+
+// The rule, a group at a time: its parity packet arrived, and exactly one of its readings didn't.
+spec fn mended_groups(log: PacketLog, group: Int, spacing: Int) -> Int {
+  require group >= 1, spacing >= 1
+
+  range_list(0, max(log.size - group * spacing, 0)).count(first => {
+    first % (group * spacing) < spacing
+      and log.arrived(first + group * spacing)
+      and range_list(0, group).count(i => not log.arrived(first + i * spacing)) == 1
+  })
 }
 
 // Looks at one more slot of each group, which is in `words` from bit `shift` on. `rebuilt` gets the
