@@ -18,3 +18,20 @@
 4. No layout that was tried, and that meets both limits, saves more than the recommended one.
 5. Nothing in the withheld stretch changes which layout is recommended.
 6. A log that can't be understood is refused, and never read as some other log.
+
+## Other rules
+- A tie goes to the layout with less airtime, and then to the one with less delay.
+- If no layout fits the limits, or none saves a reading, the advice is "No parity", and the exit
+  code is still 0. Layouts that save nothing aren't listed.
+- Each stretch is replayed as a log of its own, with groups starting at its first slot. A group
+  whose parity was due after the stretch's end saves nothing.
+- The withheld stretch is rounded up to a whole slot. A log that leaves nothing to learn from is
+  refused.
+- The bursts, the rhythm and the model come from the learning stretch alone. They explain the log,
+  and don't steer the search, since every layout is tried anyway.
+- A rhythm is reported if it's from 15 to 240 strokes a minute and stands out from chance, which
+  takes about a dozen clean strokes. There's one rate for the whole stretch. A faster pattern that's
+  about half as strong as the stroke, or more, can hide it.
+- A model is reported only if two states explain the log clearly better than independent losses do.
+- The airtime limit has at most two decimal places, and is compared exactly, so groups of 3 need
+  33.34. Printed percentages are rounded to one place.

@@ -89,3 +89,50 @@ test "a limit that's missing or impossible is refused" with scenarios {
     expect run.exit_code == 2 and run.stdout == "" and run.stderr.contains(message)
   })
 }
+
+// The log was made with a stroke of 42 slots, and a paddle that loses 92% of its packets
+// underwater.
+const practice: [u8] = embed "../examples/practice.log"
+
+test "the example in the README" with scenarios {
+  with_tool(() => {
+    expect run_command("--interval 20ms --max-delay 1s --max-airtime 25", input: practice).stdout
+      == """
+        Learning from the first 4,500 packets (90s), with 995 lost (22.1%).
+
+        Bursts
+          216 bursts, in slots: mean 4.6, median 4, 95th percentile 10, longest 11
+             1  69  ##############################
+           2-3  34  ###############
+           4-7  47  #####################
+          8-15  66  #############################
+
+        Rhythm
+          71.4 strokes a minute: one every 42.0 slots (0.84s), with a correlation of 0.75.
+
+        Good and bad states
+          state  of the time  loses  leaves per slot  mean stay in slots
+          good         77.2%   1.1%             3.8%                26.4
+          bad          22.8%  93.3%            12.8%                 7.8
+
+        Layouts
+          Tried 116 layouts within 1s of delay and 25% extra airtime.
+          group  spacing  delay  airtime  saved  of lost
+              4        9  720ms    25.0%    743    74.7%
+              4       11  880ms    25.0%    721    72.5%
+              4       10  800ms    25.0%    709    71.3%
+              4        8  640ms    25.0%    677    68.0%
+              4       12  960ms    25.0%    585    58.8%
+
+        Recommendation
+          Groups of 4 readings, spaced 9 slots apart, with one parity packet each.
+          That takes 25.0% extra airtime, and a saved reading is at most 720ms late.
+          The layout saves 743 of 995 lost readings (74.7%), which leaves 5.6% missing.
+
+        Withheld stretch
+          The last 1,500 packets (30s), with 330 lost (22.0%).
+          The layout saves 255 of 330 lost readings (77.3%), which leaves 5.0% missing.
+
+        """
+  })
+}
