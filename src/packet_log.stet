@@ -42,17 +42,7 @@ pub proof fn later_slots_leave_no_trace(a: PacketLog, b: PacketLog, end: Size) {
   claim identical(a.before(end), b.before(end))
 
   last = end / 64
-  prove every i in 0..last { a.words[i] == b.words[i] } by {
-    prove every k in 0..64 { has_bit(a.words[i], k) == has_bit(b.words[i], k) } by {
-      prove a.arrived(64 * i + k) == b.arrived(64 * i + k)
-    }
-
-    same_bits(a.words[i], b.words[i])
-  }
-
-  prove every k in 0..end % 64 { has_bit(a.words[last], k) == has_bit(b.words[last], k) } by {
-    prove a.arrived(64 * last + k) == b.arrived(64 * last + k)
-  }
+  prove every i in 0..last { a.words[i] == b.words[i] } by { same_bits(a.words[i], b.words[i]) }
 
   same_low_bits(a.words[last], b.words[last], end % 64)
 }
