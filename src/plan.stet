@@ -24,6 +24,7 @@ pub fn Plan.make(log: PacketLog, limits: Limits, withhold: Share) -> Plan {
     result.withheld.arrived(slot) == log.arrived(result.learning.size + slot)
   }
 
+  claim result.ranking == search.rank(result.learning, limits)
   claim if result.ranking.recommended() is some(best) {
     limits.allows(best.layout)
       and every trial in result.ranking.trials { trial.saved <= best.saved }
