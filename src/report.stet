@@ -100,7 +100,8 @@ fn state_row(name: Str, state: State, share: F64) -> List<Text> {
 
 fn layouts_section(ranking: Ranking, lost: Int, limits: Limits, top: Positive) -> Text {
   airtime = limits.max_airtime.text().without_trailing_zeros()
-  tried = "Tried {counted(ranking.trials.size, "layout")} within {limits.max_delay} of delay and {airtime}% extra airtime."
+  layouts = counted(ranking.trials.size, "layout")
+  tried = "Tried {layouts} within {limits.max_delay} of delay and {airtime}% extra airtime."
   shown = ranking.trials.first_items(top).filter(trial => trial.saved > 0)
   if shown.is_empty() { return section("Layouts", tried) }
 
@@ -138,21 +139,24 @@ fn withheld_section(log: PacketLog, saved: Int?, limits: Limits) -> Text {
 
 fn describe(layout: Layout, limits: Limits) -> Text {
   readings = counted(layout.group, "reading")
+  slots = counted(layout.spacing, "slot")
   airtime = percent(1, layout.group)
-  "Groups of {readings}, spaced {counted(layout.spacing, "slot")} apart, with one parity packet each.\n"
-    + "That takes {airtime} extra airtime, and a saved reading is at most {delay(layout, limits)} late.\n"
+  wait = delay(layout, limits)
+  "Groups of {readings}, spaced {slots} apart, with one parity packet each.\n"
+    + "That takes {airtime} extra airtime, and a saved reading is at most {wait} late.\n"
 }
 
 fn losses(log: PacketLog, limits: Limits) -> Text {
   lost = log.lost_count()
-  "{counted(log.size, "packet")} ({limits.interval * log.size}), with {lost.with_commas()} lost ({percent(lost, log.size)})."
+  "{counted(log.size, "packet")} ({limits.interval * log.size}), "
+    + "with {lost.with_commas()} lost ({percent(lost, log.size)})."
 }
 
 fn savings(saved: Int, log: PacketLog) -> Text {
   lost = log.lost_count()
   if lost == 0 { return "There's nothing to save." }
-  "The layout saves {saved.with_commas()} of {counted(lost, "lost reading")} ({percent(saved, lost)}), "
-    + "which leaves {percent(lost - saved, log.size)} missing."
+  "The layout saves {saved.with_commas()} of {counted(lost, "lost reading")} "
+    + "({percent(saved, lost)}), which leaves {percent(lost - saved, log.size)} missing."
 }
 
 fn delay(layout: Layout, limits: Limits) -> Duration { limits.interval * layout.delay_slots() }
