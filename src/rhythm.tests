@@ -1,4 +1,5 @@
 import random
+import ./practices { Practice, Style, clean, uneven }
 import ./samples { Recipe, log_of, pack }
 
 fn rhythm_of(log: PacketLog, interval: Duration = 10ms) -> Rhythm? {
@@ -86,4 +87,78 @@ test "a pattern that's too fast or too slow isn't a stroke" {
 test "logs that are too plain, too short or too coarse have none" {
   expect rhythm_of(log_of(each("", "x", "x.", ".x.", "........", "xxxxxxxx"))) is none
   expect rhythm_of(log_of("x...".repeat(50)), 1m) is none
+}
+
+fn period_shown(practice: Practice, second: Int) -> F64? {
+  rhythm_of(pack(practice.slots), 1s / second)?.period
+}
+
+// `second` is in slots, and `tolerance` is a share of the true rate.
+fn shows_a_leading_rate(practice: Practice, second: Int, tolerance: F64) -> Bool {
+  period_shown(practice, second) is some(shown)
+    and practice.leading_periods().any(period => (period / shown - 1.0).abs() <= tolerance)
+}
+
+test "clean pieces at any rates show exactly the one that was held longest" {
+  second = each(20, 50, 100)
+  var practice = Practice.new(each(0..60))
+  periods = List.filled_by(3, _ => F64(second / 4 + 1 + practice.rng.below(15 * second / 4)))
+  practice.paddle_pieces(periods, second, Style { ..clean, dip: 0.1 + 0.7 * practice.rng.float() })
+  expect shows_a_leading_rate(practice, second, 0.0)
+}
+
+test "so do clean pieces whose strokes are close, or have a common multiple" {
+  periods = each([49.0, 50.0, 51.0], [40.0, 50.0, 60.0], [25.0, 50.0, 100.0], [30.0, 45.0, 90.0])
+  var practice = Practice.new(each(0..25))
+  practice.paddle_pieces(periods, 50, clean)
+  expect shows_a_leading_rate(practice, 50, 0.0)
+}
+
+test "uneven pieces show the rate that was held longest, to within 3%" {
+  second = each(10, 50, 100)
+  var practice = Practice.new(each(0..70))
+  var rate = 25.0
+  periods = List.filled_by(4, _ => {
+    rate *= 1.05 + 0.45 * practice.rng.float()
+    60.0 * F64(second) / rate
+  })
+
+  practice.paddle_pieces(periods, second, uneven)
+  expect shows_a_leading_rate(practice, second, 0.03)
+}
+
+test "so do pieces by a ragged crew, or on a noisy link" {
+  style =
+    each(Style { ..uneven, unevenness: 0.1 }, Style { ..uneven, loss_under: 0.6, loss_in_air: 0.1 })
+  var practice = Practice.new(each(0..30))
+  practice.paddle_pieces([60.0, 50.0, 40.0], 50, style)
+  expect shows_a_leading_rate(practice, 50, 0.03)
+}
+
+test "many short pieces and one long one are weighed fairly" {
+  (long_seconds, winner) = each((140, 0), (230, 1))
+  periods = each([40.0, 60.0], [100.0, 50.0])
+  rest_seconds = each(5, 20)
+  var practice = Practice.new(each(0..3))
+  for _ in 0..6 {
+    practice.paddle(periods[0], 30 * 50, uneven)
+    practice.rest(rest_seconds * 50, 0.02)
+  }
+
+  practice.paddle(periods[1], long_seconds * 50, uneven)
+  expect practice.leading_periods().all(period => period == periods[winner])
+  expect shows_a_leading_rate(practice, 50, 0.03)
+}
+
+test "the correlation is the whole stretch's, at the nearest whole lag" {
+  var practice = Practice.new(each(0..20))
+  practice.paddle_pieces([61.3, 49.6, 40.5], 50, uneven)
+  slots = practice.slots
+  rhythm = rhythm_of(pack(slots), 20ms) else panic("there's a rhythm")
+  lag = rhythm.period.round().to_int() else panic("it's finite")
+  var differences = 0
+  for slot in lag..slots.size { differences += Int(slots[slot] != slots[slot - lag]) }
+  loss = F64(slots.count(arrived => not arrived)) / F64(slots.size)
+  expected = 1.0 - F64(differences) / F64(slots.size - lag) / (2.0 * loss * (1.0 - loss))
+  expect (rhythm.correlation - expected).abs() < 1e-9
 }
