@@ -1,7 +1,8 @@
 // Finds the stroke rhythm, by comparing the log with shifted copies of itself.
 import parallel
 import ./bursts { Bursts }
-import ./packet_log { PacketLog, lowest_bits, window }
+import ./packet_log { PacketLog }
+import ./repeats { count_differences, peak_offset }
 
 // These are 240 and 15 strokes a minute, which is far outside what any crew paddles.
 pub const fastest_stroke = 250ms
@@ -39,26 +40,8 @@ fn correlations(log: PacketLog, longest: Int) -> List<F64> {
   loss = F64(log.lost_count()) / F64(log.size)
   differ_by_chance = 2.0 * loss * (1.0 - loss)
   parallel.filled_by(longest + 1, lag => {
-    1.0 - F64(count_differences(log, lag)) / F64(log.size - lag) / differ_by_chance
+    1.0 - F64(count_differences(log, 0, log.size - lag, lag)) / F64(log.size - lag) / differ_by_chance
   })
-}
-
-// Counts the slots that differ from the one `lag` slots later.
-simd fn count_differences(log: PacketLog, lag: Int) -> Int {
-  require 0 <= lag <= log.size
-
-  pairs = log.size - lag
-  whole = pairs / 64
-  shift = lag % 64
-  early = log.words[..whole + 1]
-  late = log.words[lag / 64..][..whole + 2]
-  var count = 0
-  for i in 0..whole {
-    count += (early[i] ^ window(late[i], late[i + 1], shift)).count_ones()
-  }
-
-  rest = early[whole] ^ window(late[whole], late[whole + 1], shift)
-  count + (rest & lowest_bits(pairs % 64)).count_ones()
 }
 
 // Bursts and rests make the curve high at short lags, but it then only falls. A rhythm makes it
@@ -83,11 +66,6 @@ fn first_peak(heights: [F64]) -> Int? {
   }
 
   if peak < heights.size - 1 { peak } else { none }
-}
-
-// Returns how far the top of a parabola through three points is from the middle one.
-fn peak_offset(before: F64, top: F64, after: F64) -> F64 {
-  0.5 * (after - before) / ((top - before) + (top - after))
 }
 
 // A few long bursts can outweigh many short ones. This is how many equal bursts would be as noisy.

@@ -29,14 +29,6 @@ fn paddling(period: F64, strokes: Int, seed: Int) -> List<Bool> {
   slots
 }
 
-test "the masks count the same differences as a loop" (recipe: Recipe, lag: u16) {
-  slots = recipe.slots()
-  shift = Int(lag) % (slots.size + 1)
-  var expected = 0
-  for slot in shift..slots.size { expected += Int(slots[slot] != slots[slot - shift]) }
-  expect count_differences(pack(slots), shift) == expected
-}
-
 test "a steady stroke is found, and not a multiple of it" {
   (dip, period) = each((1, 2), (1, 7), (20, 64), (25, 80), (70, 80), (100, 400))
   log = log_of(("x".repeat(dip) + ".".repeat(period - dip)).repeat(40))
