@@ -9,15 +9,23 @@ pub data Piece { period: F64, error: F64, time: F64, is_exact: Bool, timings: In
 const most_timings = 64
 const fewest_timings = 5
 
-// Chance finds a repeat about half of the time, and its period then varies by about 12%. A piece
+// Chance finds a repeat about two times in three, and its period then varies by about 12%. A piece
 // gains evidence by doing better than that, and pays for being there and for each stroke it missed.
-const found_gain = 0.7
+// The figures were tuned on made-up practices and random bursts, like those in rhythm.tests.
+const found_gain = 0.45
 const chance_spread = 0.12
 const miss_cost = 2.0
 const piece_cost = 8.0
 
-// Even a perfect stroke is only seen to the nearest slot.
+// A timing is only good to the nearest slot, unless it's exact.
 const rounding_variance = 1.0 / 12.0
+
+// The more slots a stroke has, the more an exact repeat says. This keeps clean pieces apart, even
+// if they have few strokes, and those differ by just one slot.
+fn exact_variance(period: F64) -> F64 { 0.1 / period }
+
+// A few strokes can agree by luck, so an uneven piece's are taken to vary by at least this share.
+const least_spread = 0.025
 
 // Returns the pieces, in order, that together have the most evidence. Other timings are left out.
 pub fn find(timings: [Timing]) -> List<Piece> {
@@ -59,6 +67,7 @@ type Sums {
   start: Int = 0,
   end: Int = 0,
   covered: Int = 0,
+  are_exact: Bool = true,
 }
 
 fn Sums.add_earlier(edit self, timing: Timing) {
@@ -68,11 +77,15 @@ fn Sums.add_earlier(edit self, timing: Timing) {
   @start = timing.start
   @end = max(@end, timing.end)
   @covered += timing.end - timing.start
+  @are_exact = @are_exact and timing.is_exact
 }
 
 fn Sums.mean(self) -> F64 { @periods / F64(@count) }
 
-fn Sums.variance(self) -> F64 { @squares / F64(@count) - @mean().powi(2) + rounding_variance }
+fn Sums.variance(self) -> F64 {
+  least = if @are_exact { exact_variance(@mean()) } else { rounding_variance }
+  @squares / F64(@count) - @mean().powi(2) + least
+}
 
 fn Sums.evidence(self) -> F64 {
   chance_variance = (chance_spread * @mean()).powi(2) + rounding_variance
@@ -94,7 +107,7 @@ fn measure(timings: [Timing]) -> Piece {
   period = if is_exact { median } else { sums.mean() }
   Piece {
     period,
-    error: (sums.variance() / F64(sums.count)).sqrt(),
+    error: max(sums.variance().sqrt(), least_spread * period) / F64(sums.count).sqrt(),
     time: F64(sums.end - sums.start) + period,  // The last stroke has no repeat to be timed by.
     is_exact,
     timings: sums.count,
@@ -102,15 +115,17 @@ fn measure(timings: [Timing]) -> Piece {
   }
 }
 
-// Chance makes a weak piece now and then, and faint dips make scattered ones whose times mean
-// little.
-const least_evidence = 10.0
-const least_evidence_per_timing = 0.7
+pub fn evidence(pieces: [Piece]) -> F64 { pieces.sum(piece => piece.evidence) }
+
+// Chance makes a weak piece now and then, but not this much evidence.
+pub const least_evidence = 15.0
+
+// Faint dips make scattered pieces, with less than this for each timing. Their times mean little.
+const clear_evidence = 0.7
 
 pub fn are_clear(pieces: [Piece]) -> Bool {
   timings = pieces.sum(piece => piece.timings)
-  pieces.sum(piece => piece.evidence)
-    >= max(least_evidence, least_evidence_per_timing * F64(timings))
+  evidence(pieces) >= max(least_evidence, clear_evidence * F64(timings))
 }
 
 // Returns the least and the greatest period that the crew may have been holding.

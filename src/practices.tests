@@ -54,6 +54,7 @@ pub fn Practice.leading_periods(self) -> List<F64> {
     period: piece.period,
     time: @held.sum(other => if other.period == piece.period { other.time } else { 0 }),
   })
+
   most = totals.map(total => total.time).max() else return []
   totals.filter(total => 6 * total.time >= 5 * most).map(total => total.period)
 }

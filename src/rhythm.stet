@@ -1,8 +1,11 @@
-// Finds the stroke rhythm, by comparing the log with shifted copies of itself.
+// Finds the stroke rate that was held for the most time, by comparing the log with shifted copies
+// of itself.
 import parallel
 import ./bursts { Bursts }
 import ./packet_log { PacketLog }
+import ./pieces { Held, Piece }
 import ./repeats { count_differences, peak_offset }
+import ./strokes
 
 // These are 240 and 15 strokes a minute, which is far outside what any crew paddles.
 pub const fastest_stroke = 250ms
@@ -15,33 +18,82 @@ const fewest_repeats = 3
 const least_rise = 4.0
 const least_correlation = 3.0
 
-// `period` is in slots. `correlation` is 1 if each stroke loses exactly the packets that the one
-// before it did.
+// How many strokes to time together. The fainter the dips are, the more it takes.
+const batches = [1, 3, 9]
+
+// Two measures of a period are the same if they differ by less than this share of it.
+const agreement = 0.005
+
+// `period` is in slots. `correlation` is the whole log's, at the nearest whole number of slots.
+// It's 1 if each stroke loses exactly the packets that the one before it did.
 pub data Rhythm { period: F64, correlation: F64 }
 
 pub fn find(log: PacketLog, bursts: Bursts, interval: Duration) -> Rhythm? {
   if not 0 < bursts.lost_packets() < log.size { return none }
 
+  overall = overall_period(log, bursts, interval)
+  held = pieces.held_longest(find_pieces(log, interval, overall is not none))
+  period = try choose(held, overall)
+  lag = period.round().to_int() else panic("a period is finite")
+  Rhythm { period, correlation: correlation(log, loss_of(log), lag) }
+}
+
+// At several rates, the overall period may be a multiple or a blend of the strokes. So it's only
+// used to refine the pieces' period, or if the log is too short or faint to have pieces.
+fn choose(found: Held?, overall: F64?) -> F64? {
+  // A rhythm that either search finds is never lost.
+  claim (result is none) == (found is none and overall is none)
+
+  held = found else return overall
+  period = overall else return held.period
+  agrees = (period / held.period - 1.0).abs() < agreement
+  if agrees and not held.is_exact { period } else { held.period }
+}
+
+// Returns the pieces from the smallest batch that makes them clear. If none does, but the log is
+// known to have a rhythm, it settles for those with the most evidence.
+fn find_pieces(log: PacketLog, interval: Duration, has_rhythm: Bool) -> List<Piece> {
+  shortest = max(fastest_stroke / interval, strokes.fewest_slots)
+  var best = List<Piece>()
+  for batch in batches {
+    timings = strokes.time(log, interval, shortest, slowest_stroke / interval, batch)
+    found = pieces.find(timings).filter(piece => is_in_range(piece, interval))
+    if pieces.are_clear(found) { return found }
+    if pieces.evidence(found) > pieces.evidence(best) { best = found }
+  }
+
+  if has_rhythm and pieces.evidence(best) >= pieces.least_evidence { best } else { [] }
+}
+
+fn is_in_range(piece: Piece, interval: Duration) -> Bool {
+  (least, greatest) = piece.periods()
+  slot = F64(interval.micros())
+  greatest >= F64(strokes.fewest_slots)
+    and greatest * slot >= F64(fastest_stroke.micros())
+    and least * slot <= F64(slowest_stroke.micros())
+}
+
+// Returns the period at which the whole log repeats, taking it to have one rate throughout.
+fn overall_period(log: PacketLog, bursts: Bursts, interval: Duration) -> F64? {
   // One more lag is needed to see that the correlation falls again.
-  curve = correlations(log, min(slowest_stroke / interval + 1, log.size / fewest_repeats))
+  longest = min(slowest_stroke / interval + 1, log.size / fewest_repeats)
+  loss = loss_of(log)
+  curve = parallel.filled_by(longest + 1, lag => correlation(log, loss, lag))
   heights = heights_above_trough(curve)
   lag = try first_peak(heights)
   if interval * lag < fastest_stroke { return none }
   noise = 1.0 / effective_count(bursts, lag).sqrt()
   if heights[lag] < least_rise * noise or curve[lag] < least_correlation * noise { return none }
-  Rhythm {
-    period: F64(lag) + peak_offset(curve[lag - 1], curve[lag], curve[lag + 1]),
-    correlation: curve[lag],
-  }
+  if curve[lag] == 1.0 { return F64(lag) }
+  F64(lag) + peak_offset(curve[lag - 1], curve[lag], curve[lag + 1])
 }
 
-// Returns the autocorrelation at each lag from 0 to `longest`.
-fn correlations(log: PacketLog, longest: Int) -> List<F64> {
-  loss = F64(log.lost_count()) / F64(log.size)
+fn loss_of(log: PacketLog) -> F64 { F64(log.lost_count()) / F64(log.size) }
+
+fn correlation(log: PacketLog, loss: F64, lag: Int) -> F64 {
+  pairs = log.size - lag
   differ_by_chance = 2.0 * loss * (1.0 - loss)
-  parallel.filled_by(longest + 1, lag => {
-    1.0 - F64(count_differences(log, 0, log.size - lag, lag)) / F64(log.size - lag) / differ_by_chance
-  })
+  1.0 - F64(count_differences(log, 0, pairs, lag)) / F64(pairs) / differ_by_chance
 }
 
 // Bursts and rests make the curve high at short lags, but it then only falls. A rhythm makes it

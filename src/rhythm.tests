@@ -154,3 +154,48 @@ test "the correlation is the whole stretch's, at the nearest whole lag" {
   expected = 1.0 - F64(differences) / F64(slots.size - lag) / (2.0 * loss * (1.0 - loss))
   expect (rhythm.correlation - expected).abs() < 1e-9
 }
+
+test "short, slow pieces are kept apart when their strokes differ by a slot or two" {
+  other = each(198.0, 199.0)
+  var practice = Practice.new(0)
+  for period in [other, 200.0, other, 200.0, other] { practice.paddle(period, 1500, clean) }
+  expect period_shown(practice, 50) == other
+}
+
+test "faint dips in long pieces show the rate that was held longest" {
+  faint = Style { ..uneven, dip: 0.4, loss_under: 0.35, loss_in_air: 0.1 }
+  var practice = Practice.new(each(0..10))
+  practice.paddle(40.0, 10_000, faint)
+  practice.paddle(60.0, 20_000, faint)
+  expect shows_a_leading_rate(practice, 50, 0.03)
+}
+
+test "a few clean strokes are timed exactly" {
+  log = log_of(("x".repeat(3) + ".".repeat(each(10, 13, 29))).repeat(each(12..16)) + "xx")
+  expect rhythm_of(log, 20ms) is some(rhythm) and rhythm.period == rhythm.period.round()
+}
+
+test "a piece that's too fast or too slow counts for no rate" {
+  var practice = Practice.new(0)
+  practice.paddle(each(12.0, 201.0), 6000, clean)
+  practice.paddle(70.0, 1500, clean)
+  expect period_shown(practice, 50) == 70.0
+}
+
+test "minutes of random bursts have no rhythm, and count for no rate" {
+  var practice = Practice.new(each(0..40)), arrived = true
+  (to_lost, to_arrived) = (0.005 + 0.05 * practice.rng.float(), 0.05 + 0.4 * practice.rng.float())
+  for _ in 0..30_000 {
+    arrived = if arrived {
+      not practice.rng.chance(to_lost)
+    } else {
+      practice.rng.chance(to_arrived)
+    }
+
+    practice.slots.push(arrived)
+  }
+
+  expect period_shown(practice, 50) is none
+  practice.paddle(45.0, 1500, uneven)
+  expect shows_a_leading_rate(practice, 50, 0.03)
+}
