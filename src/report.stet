@@ -68,10 +68,13 @@ fn rhythm_section(found: Rhythm?, interval: Duration) -> Text {
   )
 
   seconds = stroke.period * interval.float_seconds()
+
+  // Other rates can bring the correlation down to zero, or below.
+  correlation = stroke.correlation.to_fixed(2).replace("-0.00", "0.00")
   section(
     "Rhythm",
     "{(60.0 / seconds).to_fixed(1)} strokes a minute: one every {stroke.period.to_fixed(1)} slots "
-      + "({seconds.to_fixed(2)}s), with a correlation of {stroke.correlation.to_fixed(2)}.",
+      + "({seconds.to_fixed(2)}s), with a correlation of {correlation}.",
   )
 }
 

@@ -21,6 +21,11 @@ test "a rhythm is given in strokes, slots and seconds" {
     == "\nRhythm\n  75.0 strokes a minute: one every 80.0 slots (0.80s), with a correlation of 0.90.\n"
 }
 
+test "a correlation may be negative, but zero has no sign" {
+  (correlation, ending) = each((-0.25, " of -0.25.\n"), (-0.001, " of 0.00.\n"))
+  expect rhythm_section(Rhythm { period: 80.0, correlation }, 10ms).ends_with(ending)
+}
+
 test "a model has a row for each state" {
   model = Model { good: State { loss: 0.02, leave: 0.02 }, bad: State { loss: 0.9, leave: 0.06 } }
   expect model_section(model) == """
