@@ -215,3 +215,12 @@ test "random bursts show no rate" with scenarios {
     expect rhythm_line(log) == "None found, in strokes of 250ms to 4s."
   })
 }
+
+test "the rate is the same whatever is paddled in the withheld stretch" with scenarios {
+  with_tool(() => {
+    learning = strokes(16, 24, 45) + strokes(24, 36, 40)
+    withheld = each(strokes(16, 24, 105), strokes(10, 20, 140), "x".repeat(4200))
+    expect rhythm_line(learning + withheld, 50) == rhythm_line(learning + ".".repeat(4200), 50)
+    expect rhythm_line(learning + withheld, 50).starts_with("50.0 strokes a minute")
+  })
+}
