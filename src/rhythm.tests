@@ -199,3 +199,17 @@ test "minutes of random bursts have no rhythm, and count for no rate" {
   practice.paddle(45.0, 1500, uneven)
   expect shows_a_leading_rate(practice, 50, 0.03)
 }
+
+test "any log, at any interval, has a rate in range or none" (
+  recipe: Recipe,
+  millis: u16,
+  repeats: u8,
+) {
+  interval = 1ms * (1 + Int(millis) % 1500)
+  pattern = recipe.slots().first_items(1 + Int(repeats))
+  slots = each(recipe.slots(), List.filled(12, pattern[..]).flat_map(part => part))
+  if rhythm_of(pack(slots), interval) is some(rhythm) {
+    seconds = rhythm.period * interval.float_seconds()
+    expect 0.2 <= seconds <= 4.5 + interval.float_seconds()
+  }
+}

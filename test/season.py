@@ -12,12 +12,12 @@ SLOTS = 3_600_000
 STROKE = 400  # slots, which is 75 strokes a minute
 
 
-def paddling(seed, slots):
+def paddling(seed, slots, stroke=STROKE):
     """The paddle is under for 30% of each stroke, and loses 90% of its packets there."""
     rng = random.Random(seed)
     symbols = []
     while len(symbols) < slots:
-        length = round(STROKE * rng.uniform(0.95, 1.05))
+        length = round(stroke * rng.uniform(0.95, 1.05))
         for at in range(length):
             symbols.append("x" if rng.random() < (0.9 if at < 0.3 * length else 0.02) else ".")
     return "".join(symbols[:slots])
@@ -61,3 +61,9 @@ assert f"saves {saved(withheld, group, spacing)} of {withheld.count('x')} lost" 
 
 # All that's printed before the test is the same, whatever the withheld stretch holds.
 assert plan(learning + "x." * (len(withheld) // 2)).split("Withheld stretch")[0] == choice
+
+# A ladder of rates, in pieces of a minute with rests between them. There are twice as many at 60.
+pieces = [paddling(seed, 30_000, stroke) for seed, stroke in enumerate([400, 500, 600, 500, 300])]
+ladder = "".join(piece + "." * 6_000 for piece in pieces) * 20
+assert len(ladder) == SLOTS
+assert abs(float(re.search(r"([\d.]+) strokes a minute", plan(ladder))[1]) - 60) < 0.5
