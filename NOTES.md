@@ -1,14 +1,7 @@
 # Notes
 
 ## Open questions
-- **When does a parity packet go out?** The spec doesn't say. Here the sensor keeps sending one
-  reading in every slot of the log. A parity packet is an extra packet in a slot, and is lost
-  exactly when the log says that the slot was. So every layout is judged on the same readings. If
-  the radio has to give up a whole slot for parity, the replay would have to change.
-- **Is the airtime limit an average or a peak?** Here it's an average: the parity packets, as a
-  share of the readings. No slot ever has more than one parity packet.
-- **What does a log look like?** The spec gives no format. Here it's one symbol for each packet,
-  for one sensor that sends at a steady rate.
+None.
 
 ## Rules that must always hold
 1. The number of readings that a layout is said to save is exactly what a receiver would have
@@ -18,8 +11,15 @@
 4. No layout that was tried, and that meets both limits, saves more than the recommended one.
 5. Nothing in the withheld stretch changes which layout is recommended.
 6. A log that can't be understood is refused, and never read as some other log.
+7. When we paddle steady pieces of 30 seconds or more, the rate shown is one that we paddled.
+8. Nothing in the withheld stretch changes the rate shown.
 
 ## Other rules
+- The sensor sends one reading in every slot. A parity packet is an extra packet in a slot, and
+  shares that slot's fate, so every layout is judged on the same readings.
+- The airtime limit is an average: the parity packets, as a share of the readings. No slot ever has
+  more than one parity packet.
+- A log has one symbol for each packet, for one sensor that sends at a steady rate.
 - A tie goes to the layout with less airtime, and then to the one with less delay.
 - If no layout fits the limits, or none saves a reading, the advice is "No parity", and the exit
   code is still 0. Layouts that save nothing aren't listed.
@@ -30,8 +30,11 @@
 - The bursts, the rhythm and the model come from the learning stretch alone. They explain the log,
   and don't steer the search, since every layout is tried anyway.
 - A rhythm is reported if it's from 15 to 240 strokes a minute and stands out from chance, which
-  takes about a dozen clean strokes. There's one rate for the whole stretch. A faster pattern that's
-  about half as strong as the stroke, or more, can hide it.
+  takes up to about a dozen clean strokes. A piece outside that range counts for no rate, unless
+  it's uneven and within its margin of error of the range.
+- Uneven pieces are at the same rate if they're within about 3% of each other, and the rate shown
+  is their mean over time. Clean pieces are at the same rate only if their strokes are equal.
+- A pause of up to about four strokes counts as part of its piece, and not as a rest.
 - A model is reported only if two states explain the log clearly better than independent losses do.
 - The airtime limit has at most two decimal places, and is compared exactly, so groups of 3 need
   33.34. Printed percentages are rounded to one place.

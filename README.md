@@ -75,8 +75,39 @@ A parity packet is lost if the log says that its slot was. A reading is saved if
 that its group lost, and the parity arrived. The delay is group × spacing slots, and the extra
 airtime is 1 / group.
 
+**The rhythm** is the stroke rate that was held for the most time in the learning stretch. Pieces at
+the same rate add up, and rests count for no rate. If the leading rates' times are within a fifth of
+each other, any of them may be shown. The rate is within 3% for uneven strokes, and exact for clean
+strokes of a whole number of slots. The correlation is the whole learning stretch's, at the whole
+number of slots nearest that stroke, so it's low, or even negative, if much of the time went on
+other rates.
+
+The rate is an estimate, with these limits:
+- **Short pieces.** Pieces of 30 seconds or more are what it's made for, and 15 seconds is usually
+  enough at 40 strokes a minute or more. A piece shorter than that, or than about eight strokes, may
+  be left out. If they all are, the log is taken to have one rate, and may show a false one or none.
+- **A drifting rate** is cut into nearly steady pieces. The rate shown is one that the drift passed
+  through, and needn't be its middle.
+- **Close rates.** Uneven pieces within about 4% of each other may count as one rate, between them.
+  Now and then, two pieces at the same rate measure far enough apart to count as two.
+- **Coarse or faint logs.** A stroke needs about six slots, and a dip that loses most of its packets
+  for a few of them. With less, or with a second dip or other bursts that rival the stroke's, the
+  rate may be missed or wrong.
+
+In trials of 2,000 made-up practices of each kind, with pieces of 30 to 90 seconds at 40 to 110
+strokes a minute, these many didn't get a leading rate to within 3%:
+
+| Strokes | Lost under water, and in the air | Another rate paddled | A false rate | No rate |
+|-|-|-:|-:|-:|
+| clean | 100%, 0% | 0 | 0 | 0 |
+| up to 5% long or short | 90%, 2% | 0 | 0 | 0 |
+| up to 10% long or short | 90%, 2% | 8 | 2 | 0 |
+| up to 5% long or short | 60%, 10% | 7 | 1 | 1 |
+| up to 5% long or short | 40%, 5% | 47 | 12 | 58 |
+| up to 5% long or short | 30%, 10% | 7 | 12 | 1,848 |
+
 **Speed.** On four cores, with a reading every 2ms and a delay limit of 2s (5,236 layouts), two hours
-of paddling (3.6 million packets) take about 0.1 s and 13 MB. 100 million packets take about 4 s and
+of paddling (3.6 million packets) take about 0.1 s and 13 MB. 100 million packets take 2 to 4 s and
 180 MB. The number of layouts, and so the time and memory, grows with the delay limit in slots.
 
 ## What's proved
@@ -87,7 +118,8 @@ of paddling (3.6 million packets) take about 0.1 s and 13 MB. 100 million packet
 - No layout that was tried has a higher count of saved readings than the chosen one, and none is
   chosen only if no count is above zero. The counts themselves are only tested.
 - Two logs of the same length that differ only in the withheld stretch get the same ranking of
-  layouts, and so the same choice.
+  layouts, and so the same choice. They also get the very same learning stretch. That the rhythm is
+  found from that stretch alone is only tested.
 - The learning and withheld stretches are the log's start and the rest of it, slot for slot.
 
 ## What's only tested
@@ -96,7 +128,8 @@ of paddling (3.6 million packets) take about 0.1 s and 13 MB. 100 million packet
   values, on every log of ten slots and on generated logs. That radio also checks the delay and
   airtime that the chosen layout really takes. A separate loop checks counts on 3.6 million packets.
 - The burst lengths, against a plain count. The rhythm and the model are estimates, and are tested
-  on made-up logs whose true values are known. No log from a real boat has been tried.
+  on made-up logs whose true values are known, including practices with several rates and rests. No
+  log from a real boat has been tried.
 - Breaking ties, reading the log and the options, and printing the report.
 
 Indexes and arithmetic that aren't proved safe are checked at run time.
