@@ -34,7 +34,7 @@ None.
   it's uneven and within its margin of error of the range.
 - Uneven pieces are at the same rate if they're within about 3% of each other, and the rate shown
   is their mean over time. Clean pieces are at the same rate only if their strokes are equal.
-- A pause of up to about four strokes counts as part of its piece, and not as a rest.
+- A pause of about one stroke counts as paddling, since it looks like a dip that lost nothing.
 - A model is reported only if two states explain the log clearly better than independent losses do.
 - The airtime limit has at most two decimal places, and is compared exactly, so groups of 3 need
   33.34. Printed percentages are rounded to one place.

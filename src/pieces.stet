@@ -108,11 +108,23 @@ fn measure(timings: [Timing]) -> Piece {
   Piece {
     period,
     error: max(sums.variance().sqrt(), least_spread * period) / F64(sums.count).sqrt(),
-    time: F64(sums.end - sums.start) + period,  // The last stroke has no repeat to be timed by.
+    time: time_paddled(timings, period),
     is_exact,
     timings: sums.count,
     evidence: sums.evidence(),
   }
+}
+
+// A stroke is timed by the next one, so the last before a rest has no timing, and a dip that loses
+// nothing leaves a gap of two. Any longer gap is a rest.
+fn time_paddled(timings: [Timing], period: F64) -> F64 {
+  var time = F64(timings[0].end - timings[0].start) + period
+  for at in 1..timings.size {
+    (gap, length) = (timings[at].start - timings[at - 1].end, timings[at].end - timings[at].start)
+    time += F64(length) + (if 2 * gap <= 5 * length { F64(gap) } else { period })
+  }
+
+  time
 }
 
 pub fn evidence(pieces: [Piece]) -> F64 { pieces.sum(piece => piece.evidence) }

@@ -32,6 +32,11 @@ test "a piece ends at a rest, but not at a missed stroke" {
   expect outline(timings_of(half + [-100] + half)) == [(50.0, 2150.0)]
 }
 
+test "a short rest doesn't end a piece, but isn't counted in its time" {
+  half = List.filled(20, 50)
+  expect outline(timings_of(half + [-200] + half)) == [(50.0, 2100.0)]
+}
+
 test "an uneven piece has its mean period" {
   periods = List.filled_by(30, at => [48, 52, 53][at % 3])
   expect find(timings_of(periods, false)) is [only] and only.period == 51.0 and not only.is_exact

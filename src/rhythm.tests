@@ -213,3 +213,17 @@ test "any log, at any interval, has a rate in range or none" (
     expect 0.2 <= seconds <= 4.5 + interval.float_seconds()
   }
 }
+
+test "rests of a few strokes count for no rate" {
+  style = each(clean, uneven)
+  var practice = Practice.new(0)
+  rest = each(300, 450, 600, 750)
+  for _ in 0..8 {
+    practice.paddle(150.0, 1500, style)
+    practice.rest(rest, 0.0)
+  }
+
+  practice.paddle(50.0, 16_000, style)
+  expect practice.leading_periods() == [50.0]
+  expect shows_a_leading_rate(practice, 50, 0.03)
+}
