@@ -1,4 +1,5 @@
 // A log of packets, with one bit for each slot in which a packet was due.
+import ./masks { is_set }
 
 // Slot i is bit i % 64 of word i / 64, and is set if its packet arrived. The bits past the end are
 // clear, and there's a spare word of them, so that a window can start at any slot.
@@ -26,7 +27,37 @@ pub fn PacketLog.arrived(self, slot: Int) -> Bool {
   (@words[slot / 64] >> (slot % 64)) & 1 == 1
 }
 
-pub fn PacketLog.lost_count(self) -> Int { @size - @words.sum(word => word.count_ones()) }
+// This is `arrived` for claims, which may ask about any slot. Nothing arrives outside the log.
+pub spec fn PacketLog.has_packet(self, slot: Int) -> Bool {
+  claim result == is_set(@words, slot) by {
+    if slot >= @size and slot / 64 == @size / 64 {
+      high_bits_are_clear(@words[@size / 64], @size % 64, slot % 64)
+    }
+  }
+
+  0 <= slot < @size and @arrived(slot)
+}
+
+proof fn high_bits_are_clear(word: u64, count: Int, bit: Int) {
+  require 0 <= count <= bit < 64, word >> count == 0
+  claim not has_bit(word, bit) by bits
+}
+
+pub fn PacketLog.lost_count(self) -> Int {
+  claim result == range_list(0, @size).count(slot => not @has_packet(slot))
+
+  proof {
+    masks.ones_add_up(@words, @words.size)
+    masks.count_splits(0, @size, 64 * @words.size, bit => is_set(@words, bit))
+    prove every bit in @size..64 * @words.size { not @has_packet(bit) and not is_set(@words, bit) }
+    prove range_list(@size, 64 * @words.size).count(bit => is_set(@words, bit)) == 0
+    prove range_list(0, @size).count(bit => is_set(@words, bit))
+        + range_list(0, @size).count(slot => not @has_packet(slot))
+      == @size
+  }
+
+  @size - @words.sum(word => word.count_ones())
+}
 
 // Returns the slots before `end`, as a log that has nothing of the later ones.
 pub fn PacketLog.before(self, end: Size) -> PacketLog {
