@@ -17,3 +17,6 @@ pub data Layout { group: Positive, spacing: Positive }
 
 // How many slots the first reading of a group has to wait for its parity packet.
 pub fn Layout.delay_slots(self) -> Positive { @group * @spacing }
+
+// Whether this slot's reading is the first of its group.
+pub spec fn Layout.starts_group(self, slot: Int) -> Bool { slot % (@group * @spacing) < @spacing }

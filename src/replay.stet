@@ -6,7 +6,10 @@
 // next reading for the next size, so each size costs a single pass over the masks. Only the slots
 // that really start a group are then counted.
 import ./layout { Layout, Positive }
+import ./masks { is_set }
 import ./packet_log { PacketLog, lowest_bits }
+
+part proofs/replay
 
 // The masks cover this many words at a time, so that they stay in the fastest cache.
 const default_tile_words = 256
@@ -99,20 +102,32 @@ simd fn add_slot(
 
 // Counts the set bits whose slots start a group. Bit 0 of the mask stands for `first_slot`.
 simd fn count_group_starts(mask: [u64], first_slot: Int, layout: Layout) -> Int {
+  require first_slot >= 0
+  claim result == starts_set(mask, first_slot, layout, 64 * mask.size)
+
   block = layout.delay_slots()
   var count = 0, phase = first_slot % block
   if block < 64 {
     // A word has several blocks, so one mask picks out the starts of them all.
-    var starts = u64(0)
-    for bit in 0..64 by block { starts |= lowest_bits(layout.spacing) <<% bit }
+    starts = starts_in_word(block, layout.spacing)
     step = 64 % block
-    for word in mask {
-      count += (word & ((starts >> phase) | (starts <<% (block - phase)))).count_ones()
+    for at, word in mask {
+      invariant phase == (first_slot + 64 * at) % block
+      invariant count == starts_set(mask, first_slot, layout, 64 * at)
+
+      proof word_adds_its_starts(mask, first_slot, layout, starts, at)
+      proof remainders_add(first_slot + 64 * at, 64, block)
+      count += (word & turned(starts, block, phase)).count_ones()
       phase += if phase + step < block { step } else { step - block }
     }
   } else {
     end = 64 * mask.size
     for start in -phase..end by block {
+      invariant first_slot + start >= 0 and (first_slot + start) % block == 0
+      invariant count == starts_set(mask, first_slot, layout, min(max(start, 0), end))
+
+      proof block_adds_its_starts(mask, first_slot, layout, start)
+      proof remainders_add(first_slot + start, block, block)
       count += count_bits(mask, max(start, 0), min(start + layout.spacing, end))
     }
   }
@@ -120,16 +135,70 @@ simd fn count_group_starts(mask: [u64], first_slot: Int, layout: Layout) -> Int 
   count
 }
 
+// Returns a word with a bit for each slot that starts a group, if a block starts at bit 0.
+inline fn starts_in_word(block: Int, spacing: Int) -> u64 {
+  require 1 <= spacing <= block < 64
+  claim every k in 0..64 { has_bit(result, k) == (k % block < spacing) }
+
+  var starts = u64(0)
+  for bit in 0..64 by block {
+    invariant bit % block == 0
+    invariant every k in 0..64 { has_bit(starts, k) == (k < bit and k % block < spacing) }
+
+    proof run_is_added(starts, spacing, bit)
+    proof remainders_in_block(bit, block)
+    proof remainders_add(bit, block, block)
+    starts |= lowest_bits(spacing) <<% bit
+  }
+
+  starts
+}
+
+// Moves a pattern that repeats every `block` bits, so that bit 0 is `phase` bits into a block.
+inline fn turned(pattern: u64, block: Int, phase: Int) -> u64 {
+  require 0 <= phase < block < 64
+  claim every k in 0..64 {
+    has_bit(result, k) == (has_bit(pattern, k + phase) or has_bit(pattern, k + phase - block))
+  } by bits
+
+  (pattern >> phase) | (pattern <<% (block - phase))
+}
+
 // Counts the set bits in `from..to`, which is empty if `to` isn't after `from`.
 inline fn count_bits(mask: [u64], from: Int, to: Int) -> Int {
   require 0 <= from, to <= 64 * mask.size
+  claim result == range_list(from, to).count(bit => is_set(mask, bit))
 
   if to <= from { return 0 }
   last = (to - 1) / 64
   var count = 0, word = mask[from / 64] & ~lowest_bits(from % 64)
-  for next in mask[from / 64 + 1..last + 1] {
+  proof low_bits_are_cleared(mask[from / 64], from % 64)
+  for at, next in mask[from / 64 + 1..last + 1] {
+    spec first = 64 * (from / 64 + at)
+
+    invariant every k in 0..64 {
+      has_bit(word, k) == (first + k >= from and is_set(mask, first + k))
+    }
+
+    invariant count == range_list(0, first).count(bit => bit >= from and is_set(mask, bit))
+
+    proof masks.ones_count(word, first, bit => bit >= from and is_set(mask, bit))
+    proof masks.count_splits(0, first, first + 64, bit => bit >= from and is_set(mask, bit))
     count += word.count_ones()
     word = next
+  }
+
+  proof {
+    low_ones_count(word, 64 * last, (to - 1) % 64, bit => bit >= from and is_set(mask, bit))
+    masks.count_splits(0, 64 * last, to, bit => bit >= from and is_set(mask, bit))
+    masks.count_splits(0, from, to, bit => bit >= from and is_set(mask, bit))
+    masks.counts_match(
+      from,
+      from,
+      to - from,
+      bit => bit >= from and is_set(mask, bit),
+      bit => is_set(mask, bit),
+    )
   }
 
   count + (word <<% (63 - (to - 1) % 64)).count_ones()
