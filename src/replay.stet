@@ -7,7 +7,8 @@
 // that really start a group are then counted.
 import ./layout { Layout, Positive }
 import ./masks { is_set }
-import ./packet_log { PacketLog, lowest_bits }
+import ./packet_log { PacketLog, lowest_bits, window }
+import ./recovery { is_mended, losses, mended_groups }
 
 part proofs/replay
 
@@ -16,6 +17,8 @@ const default_tile_words = 256
 
 // A group whose parity packet was due after the log's end saves nothing.
 pub fn saved(log: PacketLog, layout: Layout) -> Int {
+  claim result == mended_groups(log, layout)
+
   saved_by_group(log, layout.spacing, layout.group, layout.group)[0]
 }
 
@@ -29,19 +32,40 @@ pub fn saved_by_group(
 ) -> List<Int> {
   require smallest <= largest
   claim result.size == largest - smallest + 1
-  tested claim every at, count in result { count == mended_groups(log, smallest + at, spacing) }
+  claim every group in smallest..=largest {
+    result[group - smallest] == mended_groups(log, Layout { group, spacing })
+  }
 
   var counts = List.filled(largest - smallest + 1, 0)
   var intact = List.filled(min(tile_words, log.words.size), u64(0))
   var one_lost = copy intact, rebuilt = copy intact
   for tile_start in 0..log.size by 64 * tile_words {
+    invariant every group in smallest..=largest {
+      counts[group - smallest]
+        == mended_before(log, Layout { group, spacing }, min(tile_start, log.size))
+    }
+
+    spec end = min(tile_start + 64 * tile_words, log.size)
+    spec tile = Tile { log, spacing, start: tile_start, end }
     intact.fill(u64.max_value())
     one_lost.fill(0)
+    proof nothing_is_lost_at_first(tile, intact, one_lost)
     for readings_so_far in 0..=largest {
+      invariant tile.has_masks(readings_so_far, intact, one_lost)
+      invariant every group in smallest..=largest {
+        counted = if group < readings_so_far { end } else { tile_start }
+        counts[group - smallest] == mended_before(log, Layout { group, spacing }, counted)
+      }
+
       slot = tile_start + readings_so_far * spacing
-      if slot >= log.size { break }
+      if slot >= log.size {
+        proof larger_groups_mend_nothing(tile, readings_so_far)
+        break
+      }
+
       words = log.words[slot / 64..]
       width = min(intact.size, words.size - 1)
+      spec before = (intact, one_lost)
       has_hope = add_slot(
         words[..width + 1],
         slot % 64,
@@ -49,30 +73,26 @@ pub fn saved_by_group(
         edit one_lost[..width],
         edit rebuilt[..width],
       )
+      proof slot_is_added(tile, readings_so_far, before, intact, one_lost, rebuilt[..width])
       if readings_so_far >= smallest {
+        layout = Layout { group: readings_so_far, spacing }
+        proof tile_adds_its_groups(tile, layout, rebuilt[..width])
         counts[readings_so_far - smallest] += count_group_starts(
           rebuilt[..width],
           tile_start,
-          Layout { group: readings_so_far, spacing },
+          layout,
         )
       }
 
-      if not has_hope { break }
+      if not has_hope {
+        proof empty_masks_mean_two_lost(tile, readings_so_far + 1, width, intact, one_lost)
+        proof larger_groups_mend_nothing(tile, readings_so_far + 1)
+        break
+      }
     }
   }
 
   counts
-}
-
-// The rule, a group at a time: its parity packet arrived, and exactly one of its readings didn't.
-spec fn mended_groups(log: PacketLog, group: Int, spacing: Int) -> Int {
-  require group >= 1, spacing >= 1
-
-  range_list(0, max(log.size - group * spacing, 0)).count(first => {
-    first % (group * spacing) < spacing
-      and log.arrived(first + group * spacing)
-      and range_list(0, group).count(i => not log.arrived(first + i * spacing)) == 1
-  })
 }
 
 // Looks at one more slot of each group, which is in `words` from bit `shift` on. `rebuilt` gets the
@@ -87,10 +107,27 @@ simd fn add_slot(
 ) -> Bool {
   require 0 <= shift < 64
   require words.size == intact.size + 1, one_lost.size == intact.size, rebuilt.size == intact.size
+  claim every i in 0..intact.size {
+    (intact[i], one_lost[i], rebuilt[i])
+      == stepped(window(words[i], words[i + 1], shift), (old intact)[i], (old one_lost)[i])
+  }
+
+  claim result or every i in 0..intact.size { intact[i] == 0 and one_lost[i] == 0 }
 
   var hopeful = u64(0)
   for i in 0..intact.size {
-    arrived = packet_log.window(words[i], words[i + 1], shift)
+    invariant every j in 0..i {
+      (intact[j], one_lost[j], rebuilt[j])
+        == stepped(window(words[j], words[j + 1], shift), (old intact)[j], (old one_lost)[j])
+    }
+
+    invariant every j in i..intact.size {
+      intact[j] == (old intact)[j] and one_lost[j] == (old one_lost)[j]
+    }
+
+    invariant hopeful != 0 or every j in 0..i { intact[j] == 0 and one_lost[j] == 0 }
+
+    arrived = window(words[i], words[i + 1], shift)
     rebuilt[i] = one_lost[i] & arrived
     one_lost[i] = rebuilt[i] | (intact[i] & ~arrived)
     intact[i] &= arrived
