@@ -20,3 +20,9 @@ pub fn Layout.delay_slots(self) -> Positive { @group * @spacing }
 
 // Whether this slot's reading is the first of its group.
 pub spec fn Layout.starts_group(self, slot: Int) -> Bool { slot % (@group * @spacing) < @spacing }
+
+// The slot that carries the parity packet for this slot's reading, which is in the next block.
+pub spec fn Layout.parity_slot(self, slot: Int) -> Int {
+  block = @group * @spacing
+  slot - slot % block + block + slot % @spacing
+}

@@ -1,6 +1,41 @@
 // The rule for what a receiver rebuilds, in the words that the claims use. None of it is run.
 import ./layout { Layout }
+import ./masks
 import ./packet_log { PacketLog }
+
+part proofs/recovery
+
+pub spec fn rebuilt_readings(log: PacketLog, layout: Layout) -> Int {
+  opaque
+
+  // Only lost readings are counted, and none of them twice.
+  claim 0 <= result <= range_list(0, log.size).count(slot => not log.has_packet(slot))
+
+  range_list(0, log.size).count(slot => is_rebuilt(log, layout, slot))
+}
+
+// A lost reading is rebuilt if its parity packet arrived, and so did the other readings in that.
+pub spec fn is_rebuilt(log: PacketLog, layout: Layout, slot: Int) -> Bool {
+  parity = layout.parity_slot(slot)
+  not log.has_packet(slot) and log.has_packet(parity) and every other in 0..log.size {
+    if other != slot and layout.parity_slot(other) == parity { log.has_packet(other) }
+  }
+}
+
+// The replay counts groups, which comes to the same.
+pub proof fn each_mended_group_is_one_reading(log: PacketLog, layout: Layout) {
+  claim mended_groups(log, layout) == rebuilt_readings(log, layout)
+
+  groups_match_readings(log, layout, log.size)
+  prove layout.group * layout.spacing >= 1
+  masks.counts_match(
+    0,
+    0,
+    log.size,
+    slot => is_rebuilt_before(log, layout, slot, log.size),
+    slot => is_rebuilt(log, layout, slot),
+  )
+}
 
 // The rule, a group at a time: its parity packet arrived, and exactly one of its readings didn't.
 pub spec fn mended_groups(log: PacketLog, layout: Layout) -> Int {

@@ -8,7 +8,7 @@
 import ./layout { Layout, Positive }
 import ./masks { is_set }
 import ./packet_log { PacketLog, lowest_bits, window }
-import ./recovery { is_mended, losses, mended_groups }
+import ./recovery { is_mended, losses, mended_groups, rebuilt_readings }
 
 part proofs/replay
 
@@ -17,7 +17,9 @@ const default_tile_words = 256
 
 // A group whose parity packet was due after the log's end saves nothing.
 pub fn saved(log: PacketLog, layout: Layout) -> Int {
-  claim result == mended_groups(log, layout)
+  claim result == rebuilt_readings(log, layout) by {
+    recovery.each_mended_group_is_one_reading(log, layout)
+  }
 
   saved_by_group(log, layout.spacing, layout.group, layout.group)[0]
 }
