@@ -1,6 +1,8 @@
 // Chooses a layout on the first part of a log, and tests it on the rest.
+import ./layout { Layout }
 import ./limits { Limits }
 import ./packet_log { PacketLog }
+import ./recovery { rebuilt_readings }
 import ./replay
 import ./search { Ranking }
 
@@ -30,6 +32,25 @@ pub fn Plan.make(log: PacketLog, limits: Limits, withhold: Share) -> Plan {
       and every trial in result.ranking.trials { trial.saved <= best.saved }
   } else {
     every trial in result.ranking.trials { trial.saved <= 0 }
+  }
+
+  // Both counts are what a receiver would have rebuilt with the recommended layout.
+  claim if result.ranking.recommended() is some(best) {
+    best.saved == rebuilt_readings(result.learning, best.layout)
+      and best.saved > 0
+      and result.withheld_saved is some(count)
+      and count == rebuilt_readings(result.withheld, best.layout)
+  } else {
+    result.withheld_saved is none
+  }
+
+  // Nothing within the limits would have rebuilt more, whether it was tried or not.
+  claim every other: Layout {
+    if limits.allows(other) {
+      rebuilt_readings(result.learning, other) <= (result.ranking.recommended()?.saved else 0)
+    }
+  } by {
+    recovery.late_parity_saves_nothing(result.learning, other)
   }
 
   cut = learning_size(log.size, withhold)

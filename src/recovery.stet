@@ -37,6 +37,12 @@ pub proof fn each_mended_group_is_one_reading(log: PacketLog, layout: Layout) {
   )
 }
 
+pub proof fn late_parity_saves_nothing(log: PacketLog, layout: Layout) {
+  claim if layout.group * layout.spacing >= log.size { rebuilt_readings(log, layout) == 0 }
+
+  each_mended_group_is_one_reading(log, layout)
+}
+
 // The rule, a group at a time: its parity packet arrived, and exactly one of its readings didn't.
 pub spec fn mended_groups(log: PacketLog, layout: Layout) -> Int {
   range_list(0, log.size).count(first => is_mended(log, layout, first))

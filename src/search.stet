@@ -3,6 +3,7 @@ import parallel
 import ./layout { Layout, Positive }
 import ./limits { Limits }
 import ./packet_log { PacketLog }
+import ./recovery { rebuilt_readings }
 import ./replay
 
 pub data Trial { layout: Layout, saved: Int }
@@ -12,6 +13,7 @@ pub data Ranking { trials: List<Trial> }
 
 pub fn rank(log: PacketLog, limits: Limits) -> Ranking {
   claim every trial in result.trials { limits.allows(trial.layout) }
+  claim every trial in result.trials { trial.saved == rebuilt_readings(log, trial.layout) }
 
   // The only layouts left out are those whose first parity packet is due after the log's end.
   claim every layout: Layout {
@@ -40,6 +42,7 @@ pub fn Ranking.recommended(self) -> Trial? {
 // Tries each layout whose group is at least `smallest`, and whose delay is at most `longest` slots.
 fn try_all(log: PacketLog, smallest: Positive, longest: Int) -> List<Trial> {
   require longest >= 0
+  claim every trial in result { trial.saved == rebuilt_readings(log, trial.layout) }
   claim every trial in result {
     smallest <= trial.layout.group and trial.layout.group * trial.layout.spacing <= longest
   }
@@ -65,6 +68,10 @@ fn try_all(log: PacketLog, smallest: Positive, longest: Int) -> List<Trial> {
 
 fn try_spacing(log: PacketLog, spacing: Positive, smallest: Positive, longest: Int) -> List<Trial> {
   require smallest * spacing <= longest
+  claim every trial in result { trial.saved == rebuilt_readings(log, trial.layout) } by {
+    recovery.each_mended_group_is_one_reading(log, trial.layout)
+  }
+
   claim every trial in result {
     smallest <= trial.layout.group and trial.layout.group * trial.layout.spacing <= longest
   }
