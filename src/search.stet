@@ -11,11 +11,21 @@ pub data Trial { layout: Layout, saved: Int }
 // The trials are in order, with the best first.
 pub data Ranking { trials: List<Trial> }
 
+// More readings saved come first. A tie goes to the layout with less airtime, which is the one with
+// larger groups, and then to the one with less delay.
+pub spec fn Trial.beats(self, other: Trial) -> Bool {
+  (mine, theirs) = (@layout, other.layout)
+  if @saved != other.saved { return @saved > other.saved }
+  if mine.group != theirs.group { return mine.group > theirs.group }
+  mine.group * mine.spacing < theirs.group * theirs.spacing
+}
+
 pub fn rank(log: PacketLog, limits: Limits) -> Ranking {
   claim every trial in result.trials { limits.allows(trial.layout) }
   claim every trial in result.trials { trial.saved == rebuilt_readings(log, trial.layout) }
 
-  // The only layouts left out are those whose first parity packet is due after the log's end.
+  // The layouts left out are just those whose first parity packet is due after the log's end.
+  claim every trial in result.trials { trial.layout.group * trial.layout.spacing < log.size }
   claim every layout: Layout {
     if limits.allows(layout) and layout.group * layout.spacing < log.size {
       any trial in result.trials { trial.layout == layout }
@@ -24,11 +34,14 @@ pub fn rank(log: PacketLog, limits: Limits) -> Ranking {
 
   claim every trial in result.trials { trial.saved <= result.trials[0].saved }
 
+  // Each trial beats all that follow it, so no layout is there twice.
+  claim every later, trial in result.trials {
+    every earlier in 0..later { result.trials[earlier].beats(trial) }
+  }
+
   smallest = limits.smallest_group() else return Ranking { trials: [] }
   longest = min(limits.max_delay_slots(), max(log.size - 1, 0))
   var trials = try_all(log, smallest, longest)
-
-  // A tie goes to the layout with less airtime, and then to the one with less delay.
   trials.sort_by(trial => (-trial.saved, -trial.layout.group, trial.layout.spacing))
   Ranking { trials }
 }
@@ -42,6 +55,7 @@ pub fn Ranking.recommended(self) -> Trial? {
 // Tries each layout whose group is at least `smallest`, and whose delay is at most `longest` slots.
 fn try_all(log: PacketLog, smallest: Positive, longest: Int) -> List<Trial> {
   require longest >= 0
+  claim result.all_distinct(trial => trial.layout)
   claim every trial in result { trial.saved == rebuilt_readings(log, trial.layout) }
   claim every trial in result {
     smallest <= trial.layout.group and trial.layout.group * trial.layout.spacing <= longest
@@ -63,11 +77,13 @@ fn try_all(log: PacketLog, smallest: Positive, longest: Int) -> List<Trial> {
     }
   }
 
+  proof spacings_share_no_layout(by_spacing, smallest)
   by_spacing.flat_map(trials => trials)
 }
 
 fn try_spacing(log: PacketLog, spacing: Positive, smallest: Positive, longest: Int) -> List<Trial> {
   require smallest * spacing <= longest
+  claim has_each_group_once(result, spacing, smallest)
   claim every trial in result { trial.saved == rebuilt_readings(log, trial.layout) } by {
     recovery.each_mended_group_is_one_reading(log, trial.layout)
   }
@@ -87,4 +103,24 @@ fn try_spacing(log: PacketLog, spacing: Positive, smallest: Positive, longest: I
   List.filled_by(counts.size, at => {
     Trial { layout: Layout { group: smallest + at, spacing }, saved: counts[at] }
   })
+}
+
+spec fn has_each_group_once(trials: [Trial], spacing: Int, smallest: Int) -> Bool {
+  every at, trial in trials {
+    trial.layout.group == smallest + at and trial.layout.spacing == spacing
+  }
+}
+
+proof fn spacings_share_no_layout(by_spacing: [List<Trial>], smallest: Int) {
+  require every at, trials in by_spacing { has_each_group_once(trials, at + 1, smallest) }
+
+  spec joined = by_spacing.flat_map(trials => trials)
+  claim every trial in joined { trial.layout.spacing <= by_spacing.size }
+  claim joined.all_distinct(trial => trial.layout)
+
+  if by_spacing.last() is some(last) {
+    earlier = by_spacing[..by_spacing.size - 1]
+    spacings_share_no_layout(earlier, smallest)
+    prove joined == earlier.flat_map(trials => trials) + last
+  }
 }
