@@ -5,7 +5,10 @@
 //   #             the rest of the line is a comment
 //
 // Spaces, tabs and line breaks mean nothing.
+import ./masks { is_set }
 import ./packet_log { PacketLog }
+
+part proofs/log_text
 
 // Both count from 1.
 pub data UnknownSymbol { line: Int, column: Int }
@@ -20,12 +23,57 @@ const byte_order_mark = "\u{feff}"
 const packet_symbols = ascii_set("1.0xX")
 const blanks = ascii_set(" \t\r\n")
 
+// These spec functions give the format again, a byte at a time, and share nothing with `parse`.
+spec fn without_mark(file: [u8]) -> [u8] {
+  if file.starts_with([0xef, 0xbb, 0xbf]) { file[3..] } else { file }
+}
+
+spec fn is_comment(text: [u8], at: Int) -> Bool {
+  if not 0 <= at < text.size or text[at] is '\r' | '\n' { return false }
+  text[at] == '#' or is_comment(text, at - 1)
+}
+
+spec fn is_understood(text: [u8], at: Int) -> Bool {
+  is_comment(text, at)
+    or text.get(at) is some('1' | '.' | '0' | 'x' | 'X' | ' ' | '\t' | '\r' | '\n')
+}
+
+// The packets in the bytes before `end`, with true for each that arrived.
+spec fn packets(text: [u8], end: Int) -> [Bool] {
+  if not 0 < end <= text.size { return [] }
+  earlier = packets(text, end - 1)
+  if is_comment(text, end - 1) { return earlier }
+  match text[end - 1] {
+    '1' | '.' => earlier + [true]
+    '0' | 'x' | 'X' => earlier + [false]
+    else => earlier
+  }
+}
+
 pub fn parse(file: [u8]) -> PacketLog {
+  spec body = without_mark(file)
+  claim never panics
+  claim terminates
+
+  // A log is refused if any byte can't be understood, and otherwise read packet for packet.
+  claim succeeds == every at in 0..body.size { is_understood(body, at) }
+  claim if succeeds {
+    result.size == packets(body, body.size).size
+      and every slot, arrived in packets(body, body.size) { result.arrived(slot) == arrived }
+  }
+
   text = file.strip_prefix(byte_order_mark) else file
   var words = List<u64>(), word = u64(0), size: Size = 0, at = 0
+  prove text == body
   while at < text.size {
+    invariant 0 <= at <= text.size and is_outside_comment(text, at)
+    invariant every earlier in 0..at { is_understood(text, earlier) }
+    invariant size == packets(text, at).size and holds(words, word, packets(text, at))
+
     symbol = text[at]
     if packet_symbols.has(symbol) {
+      proof packet_is_added(words, word, packets(text, at), symbol is '1' | '.')
+      prove packets(text, at + 1) == packets(text, at) + [symbol is '1' | '.']
       word |= u64(Int((symbol == '1') | (symbol == '.'))) << (size % 64)
       size += 1
       if size % 64 == 0 { words.push(replace(edit word, 0)) }
@@ -33,12 +81,15 @@ pub fn parse(file: [u8]) -> PacketLog {
     } else if blanks.has(symbol) {
       at += 1
     } else if symbol == '#' {
+      proof comment_is_skipped(text, at, end_of_comment(text, at))
       at = end_of_comment(text, at)
     } else {
+      prove not is_understood(text, at)
       fail unknown_symbol_after(text[..at])
     }
   }
 
+  proof last_word_is_added(words, word, packets(text, at))
   words.push(word)
   PacketLog.of_words(words, size)
 }

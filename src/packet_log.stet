@@ -13,6 +13,7 @@ pub fn PacketLog.of_words(take words: List<u64>, size: Size) -> PacketLog {
   claim result.size == size
   claim result.words
     == (old words)[..size / 64] + [(old words)[size / 64] & lowest_bits(size % 64), 0]
+  claim every slot in 0..size { result.arrived(slot) == is_set(old words, slot) }
 
   var kept = words
   kept.truncate(size / 64 + 1)

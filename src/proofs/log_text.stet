@@ -1,0 +1,60 @@
+// The lemmas behind log_text.stet's claims.
+part of log_text
+
+// No comment that began before this byte takes it in.
+spec fn is_outside_comment(text: [u8], at: Int) -> Bool {
+  not is_comment(text, at) or text.get(at) is some('#')
+}
+
+// The full words, and then the one that's being filled, have just these slots.
+spec fn holds(words: [u64], word: u64, slots: [Bool]) -> Bool {
+  opaque
+  full = 64 * words.size
+  words.size == slots.size / 64
+    and (every slot in 0..full { is_set(words, slot) == slots[slot] })
+    and every k in 0..64 {
+      has_bit(word, k) == (full + k < slots.size and slots[full + k])
+    }
+}
+
+proof fn packet_is_added(words: [u64], word: u64, slots: [Bool], arrived: Bool) {
+  require holds(words, word, slots)
+
+  spec next = word | (u64(Int(arrived)) << (slots.size % 64))
+  claim if (slots.size + 1) % 64 == 0 {
+    holds(words + [next], 0, slots + [arrived])
+  } else {
+    holds(words, next, slots + [arrived])
+  }
+
+  unfold holds(words, word, slots)
+  zero_has_no_bits()
+  bit_is_added(word, slots.size % 64, arrived)
+  unfold holds(words + [next], 0, slots + [arrived])
+  unfold holds(words, next, slots + [arrived])
+}
+
+proof fn bit_is_added(word: u64, at: Int, arrived: Bool) {
+  require 0 <= at < 64
+  claim every k in 0..64 {
+    has_bit(word | (u64(Int(arrived)) << at), k) == (has_bit(word, k) or (arrived and k == at))
+  } by bits
+}
+
+proof fn last_word_is_added(words: [u64], word: u64, slots: [Bool]) {
+  require holds(words, word, slots)
+  claim every slot, arrived in slots { is_set(words + [word], slot) == arrived }
+
+  unfold holds(words, word, slots)
+}
+
+proof fn comment_is_skipped(text: [u8], start: Int, end: Int) {
+  require 0 <= start < end <= text.size, text[start] == '#'
+  require every at in start..end { text[at] is not '\r' | '\n' }
+  decreases end
+  claim every at in start..end { is_comment(text, at) }
+  claim packets(text, end) == packets(text, start)
+
+  if end > start + 1 { comment_is_skipped(text, start, end - 1) }
+  prove is_comment(text, end - 1)
+}
