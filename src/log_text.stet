@@ -101,9 +101,14 @@ fn end_of_comment(text: [u8], start: Int) -> Int {
   start + text[start..].find_in_or_end(line_breaks)
 }
 
+// A line ends with LF, CR LF or a lone CR.
 fn unknown_symbol_after(before: [u8]) -> UnknownSymbol {
-  UnknownSymbol {
-    line: before.count(byte => byte == '\n') + 1,
-    column: before.size - (before.find_last('\n') else -1),
+  var line = 1, line_start = 0
+  for at, byte in before {
+    if not line_breaks.has(byte) { continue }
+    if not before[..at + 1].ends_with("\r\n") { line += 1 }
+    line_start = at + 1
   }
+
+  UnknownSymbol { line, column: before.size - line_start + 1 }
 }

@@ -15,6 +15,11 @@ test "anything else is refused, with its place" {
   expect parse("11\n# ?\n1 1,0") fails UnknownSymbol { line: 3, column: 4 }
 }
 
+test "the place is the same with any kind of line break" {
+  text = ["11", "# ?", "", "1 1,0"].join(each("\n", "\r\n", "\r"))
+  expect parse(text) fails UnknownSymbol { line: 4, column: 4 }
+}
+
 test "no other byte is taken for a packet or a blank" {
   byte = u8(each(0..256))
   if not "10.xX# \t\r\n".bytes.has(byte) {
