@@ -70,8 +70,7 @@ pub fn learning_size(slots: Size, withhold: Share) -> Size {
 }
 
 // Two logs that only differ in the withheld stretch get the same ranking, and so the same advice.
-// They also get the very same learning stretch, which is all of the log that the rhythm is found
-// from.
+// They also get the very same learning stretch.
 pub proof fn withheld_stretch_is_ignored(
   a: PacketLog,
   b: PacketLog,
@@ -81,7 +80,7 @@ pub proof fn withheld_stretch_is_ignored(
   require a.size == b.size
   require every slot in 0..learning_size(a.size, withhold) { a.arrived(slot) == b.arrived(slot) }
   claim identical(Plan.make(a, limits, withhold).learning, Plan.make(b, limits, withhold).learning)
-  claim Plan.make(a, limits, withhold).ranking == Plan.make(b, limits, withhold).ranking
+  claim identical(Plan.make(a, limits, withhold).ranking, Plan.make(b, limits, withhold).ranking)
 
   packet_log.later_slots_leave_no_trace(a, b, learning_size(a.size, withhold))
 }

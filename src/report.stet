@@ -5,22 +5,51 @@ import ./channel { Model, State }
 import ./layout { Layout, Positive }
 import ./limits { Limits }
 import ./packet_log { PacketLog }
-import ./plan { Plan }
+import ./plan { Plan, Share, learning_size, withheld_stretch_is_ignored }
 import ./rhythm { Rhythm }
 import ./search { Ranking }
 
 const widest_bar = 30
 
-// Lists at most `top` layouts. Only the last section looks at the withheld stretch.
+// Lists at most `top` layouts.
 pub fn write(plan: Plan, limits: Limits, top: Positive) -> Text {
-  bursts = Bursts.measure(plan.learning)
-  "Learning from the first {losses(plan.learning, limits)}\n"
-    + bursts_section(bursts)
-    + rhythm_section(rhythm.find(plan.learning, bursts, limits.interval), limits.interval)
-    + model_section(channel.fit(plan.learning))
-    + layouts_section(plan.ranking, plan.learning.lost_count(), limits, top)
-    + recommendation_section(plan.ranking, plan.learning, limits)
+  advice(plan.learning, plan.ranking, limits, top)
     + withheld_section(plan.withheld, plan.withheld_saved, limits)
+}
+
+// Whatever a log's withheld stretch is changed to, the report is the same up to its last section.
+// This is only here to be proved.
+pub fn keeps_its_advice(
+  log: PacketLog,
+  changed: PacketLog,
+  limits: Limits,
+  withhold: Share,
+  top: Positive,
+) -> ProofOnly<Bool> {
+  proved require log.size == changed.size
+  proved require every slot in 0..learning_size(log.size, withhold) {
+    log.arrived(slot) == changed.arrived(slot)
+  }
+
+  claim result
+
+  (before, after) = (Plan.make(log, limits, withhold), Plan.make(changed, limits, withhold))
+  proof withheld_stretch_is_ignored(log, changed, limits, withhold)
+  first_advice = advice(before.learning, before.ranking, limits, top)
+  last_section = withheld_section(after.withheld, after.withheld_saved, limits)
+  report = write(after, limits, top)
+  proof_only(report == first_advice + last_section)
+}
+
+// All of the report but its last section. It isn't given the withheld stretch.
+fn advice(learning: PacketLog, ranking: Ranking, limits: Limits, top: Positive) -> Text {
+  bursts = Bursts.measure(learning)
+  "Learning from the first {losses(learning, limits)}\n"
+    + bursts_section(bursts)
+    + rhythm_section(rhythm.find(learning, bursts, limits.interval), limits.interval)
+    + model_section(channel.fit(learning))
+    + layouts_section(ranking, learning.lost_count(), limits, top)
+    + recommendation_section(ranking, learning, limits)
 }
 
 fn bursts_section(bursts: Bursts) -> Text {
@@ -124,7 +153,7 @@ fn layouts_section(ranking: Ranking, lost: Int, limits: Limits, top: Positive) -
 }
 
 fn recommendation_section(ranking: Ranking, log: PacketLog, limits: Limits) -> Text {
-  advice = if ranking.recommended() is some(best) {
+  body = if ranking.recommended() is some(best) {
     describe(best.layout, limits) + savings(best.saved, log)
   } else if ranking.trials.is_empty() {
     "No parity. No layout meets both limits and is short enough to replay on this log."
@@ -132,10 +161,14 @@ fn recommendation_section(ranking: Ranking, log: PacketLog, limits: Limits) -> T
     "No parity. No layout within the limits would have saved a reading."
   }
 
-  section("Recommendation", advice)
+  section("Recommendation", body)
 }
 
 fn withheld_section(log: PacketLog, saved: Int?, limits: Limits) -> Text {
+  // The one section that sees the withheld stretch finds no rate and chooses no layout.
+  claim never uses rhythm.find
+  claim never uses search.rank
+
   outcome = if saved is some(count) { savings(count, log) } else { "There's no layout to test." }
   section("Withheld stretch", "The last {losses(log, limits)}\n{outcome}")
 }
