@@ -33,6 +33,32 @@ const bad_input: u8 = 2
 const lost_output: u8 = 3
 
 fn main() -> u8 {
+  // The plan is made from all of the input, with the limits that were asked for.
+  claim before log_text.parse(parsed) {
+    any io.Reader.read_all(_, _) returned input { parsed == input }
+  }
+
+  claim before Plan.make(planned, used, share) {
+    (any log_text.parse(_) returned given { identical(planned, given) })
+      and any cli.read<Options>(_, _, _, _, _) returned asked {
+        used.interval == asked.interval
+          and used.max_delay == asked.max_delay
+          and used.max_airtime == asked.max_airtime
+          and share == asked.withhold
+      }
+  }
+
+  claim before report.write(reported, shown, _) {
+    any Plan.make(_, used, _) returned made { identical(reported, made) and shown == used }
+  }
+
+  // A run that succeeds prints that plan's report and nothing else. A damaged log gets none.
+  claim if result == 0 {
+    any report.write(_, _, _) returned written { io.printed() == written.bytes }
+  }
+
+  claim if log_text.parse failed _ { result == 2 and io.with_stdout never called }
+
   options = cli.read<Options>("paddle") catch e { return cli.report(e) }
   text = io.reader_or_stdin(options.log?.path()).read_all() catch e {
     return io.report(bad_input, "paddle: {e}")
