@@ -1,5 +1,6 @@
 // The rule for what a receiver rebuilds, in the words that the claims use. None of it is run.
 import ./layout { Layout }
+import ./limits { Limits }
 import ./masks
 import ./packet_log { PacketLog }
 
@@ -20,6 +21,34 @@ pub spec fn is_rebuilt(log: PacketLog, layout: Layout, slot: Int) -> Bool {
   not log.has_packet(slot) and log.has_packet(parity) and every other in 0..log.size {
     if other != slot and layout.parity_slot(other) == parity { log.has_packet(other) }
   }
+}
+
+// With a layout that the limits allow, each reading's parity packet comes within the delay limit.
+pub proof fn no_reading_waits_too_long(limits: Limits, layout: Layout, slot: Int) {
+  require limits.allows(layout), slot >= 0
+
+  spec wait = layout.parity_slot(slot) - slot
+  claim 0 < wait and wait * limits.interval.micros() <= limits.max_delay.micros()
+
+  slot_is_in_its_group(layout, slot)
+  group_has_its_slots(layout, first_of(layout, slot), place_of(layout, slot))
+}
+
+// And after any number of slots, the parity packets so far are within the airtime limit.
+pub proof fn airtime_is_never_exceeded(limits: Limits, layout: Layout, slots: Int) {
+  require limits.allows(layout), slots >= 0
+
+  spec sent = range_list(0, slots).count(slot => carries_parity(layout, slot))
+  claim 100 * 100 * sent <= slots * limits.max_airtime.units
+
+  parity_follows_group_starts(layout, slots)
+  group_starts_are_counted(layout, max(slots - layout.group * layout.spacing, 0))
+  prove sent * layout.group <= slots
+  scaling_keeps_order(100 * 100, layout.group * limits.max_airtime.units, sent)
+}
+
+spec fn carries_parity(layout: Layout, slot: Int) -> Bool {
+  any reading in 0..slot { layout.parity_slot(reading) == slot }
 }
 
 // The replay counts groups, which comes to the same.

@@ -1,4 +1,4 @@
-// Why counting mended groups is the same as counting rebuilt readings.
+// The lemmas behind recovery.stet's claims.
 part of recovery
 
 // The first slot of the group that this slot's reading is in.
@@ -156,6 +156,48 @@ proof fn groups_match_readings(log: PacketLog, layout: Layout, end: Int) {
       mended_group_adds_one(log, layout, end - 1)
     } else {
       other_group_adds_none(log, layout, end - 1)
+    }
+  }
+}
+
+proof fn parity_follows_group_starts(layout: Layout, slots: Int) {
+  require slots >= 0
+
+  spec block = layout.group * layout.spacing
+  claim range_list(0, slots).count(slot => carries_parity(layout, slot))
+    == range_list(0, max(slots - block, 0)).count(first => layout.starts_group(first))
+
+  if slots > 0 {
+    parity_follows_group_starts(layout, slots - 1)
+    first = slots - 1 - block
+    if first >= 0 and layout.starts_group(first) {
+      group_has_its_slots(layout, first, 0)
+      prove layout.parity_slot(first) == slots - 1
+      prove carries_parity(layout, slots - 1)
+    } else {
+      prove every reading in 0..slots - 1 { first_of(layout, reading) != first } by {
+        slot_is_in_its_group(layout, reading)
+      }
+
+      prove not carries_parity(layout, slots - 1)
+    }
+  }
+}
+
+proof fn group_starts_are_counted(layout: Layout, slots: Int) {
+  require slots >= 0
+
+  spec block = layout.group * layout.spacing
+  claim range_list(0, slots).count(first => layout.starts_group(first))
+    == slots / block * layout.spacing + min(slots % block, layout.spacing)
+
+  if slots > 0 {
+    last = slots - 1
+    group_starts_are_counted(layout, last)
+    if last % block + 1 < block {
+      division_is_unique(slots, block, last / block, last % block + 1)
+    } else {
+      division_is_unique(slots, block, last / block + 1, 0)
     }
   }
 }
