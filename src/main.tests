@@ -1,5 +1,7 @@
 // These tests run the real main on a simulated machine.
 import server/scenarios { CommandResult, run_command }
+import ./plain_radio { transmit }
+import ./samples { Recipe, text_of }
 
 const usual = "--interval 10ms --max-delay 120ms --max-airtime 34"
 
@@ -60,6 +62,94 @@ test "the best layouts are listed, and the first is recommended and tested" with
 
       """)
   })
+}
+
+type DelayMs = Int where 0 <= it <= 150
+type WholePercent = Int where 0 <= it <= 110
+type FewRows = Int where 1 <= it <= 60
+
+data Row { group: Int, spacing: Int, saved: Int }
+
+// Returns every layout that fits, on slots of 10ms, with the best first.
+fn plain_rows(slots: [Bool], delay_ms: Int, airtime: Int) -> List<Row> {
+  var rows = List<Row>()
+  for group in reverse 1..=15 {
+    for spacing in 1..=15 {
+      delay = group * spacing
+      if 10 * delay <= delay_ms and group * airtime >= 100 and delay < slots.size {
+        rows.push(Row { group, spacing, saved: transmit(slots, group, spacing).saved })
+      }
+    }
+  }
+
+  // The sort is stable, so the loops' order breaks the ties.
+  rows.sorted_by(row => -row.saved)
+}
+
+fn plain_percent(part: Int, whole: Int) -> Text {
+  "{(100.0 * (F64(part) / F64(whole))).to_fixed(1)}%"
+}
+
+fn plain_savings(slots: [Bool], row: Row) -> Text {
+  (lost, saved) =
+    (slots.count(arrived => not arrived), transmit(slots, row.group, row.spacing).saved)
+  if lost == 0 { return "There's nothing to save." }
+  "The layout saves {saved} of {lost.with_noun("lost reading", "lost readings")} "
+    + "({plain_percent(saved, lost)}), which leaves {plain_percent(lost - saved, slots.size)} missing."
+}
+
+// Returns a section's lines, with single spaces between their words.
+fn section_of(output: Str, title: Str) -> List<Text> {
+  (_, some(rest)) = output.cut_text("\n{title}\n") else panic("every section is printed")
+  rest.cut_text("\n\n").0.lines().map(line => line.words().list().join(" "))
+}
+
+fn expect_plain_report(slots: [Bool], delay_ms: Int, airtime: Int, withhold: Int, top: Int) {
+  cut = slots.size - (slots.size * withhold).ceil_div(100)
+  limits = "--interval 10ms --max-delay {delay_ms}ms --max-airtime {airtime}"
+  run = run_command("{limits} --withhold {withhold} --top {top}", input: text_of(slots))
+  expect run.exit_code == if cut == 0 { 2 } else { 0 }
+  if cut == 0 { return }
+
+  tried = plain_rows(slots[..cut], delay_ms, airtime)
+  listed = tried.first_items(top).filter(row => row.saved > 0)
+  lost = slots[..cut].count(arrived => not arrived)
+  layouts = section_of(run.stdout, "Layouts")
+  expect layouts[0].starts_with("Tried {tried.size} layout")
+  expect layouts[min(2, layouts.size)..] == listed.map(row => {
+    "{row.group} {row.spacing} {10 * row.group * row.spacing}ms {plain_percent(1, row.group)} "
+      + "{row.saved} {plain_percent(row.saved, lost)}"
+  })
+
+  advice = section_of(run.stdout, "Recommendation")
+  outcome = section_of(run.stdout, "Withheld stretch")[1]
+  best = listed.first() else {
+    expect advice[0].starts_with("No parity.") and outcome == "There's no layout to test."
+    return
+  }
+
+  expect advice[0].starts_with("Groups of {best.group} reading")
+  expect advice[0].contains("spaced {best.spacing} slot")
+  expect advice[1].starts_with("That takes {plain_percent(1, best.group)} extra airtime")
+  expect advice[1].ends_with("at most {10 * best.group * best.spacing}ms late.")
+  expect advice[2] == plain_savings(slots[..cut], best)
+  expect outcome == plain_savings(slots[cut..], best)
+}
+
+test "every layout and count that's printed is the plain radio's" (
+  recipe: Recipe,
+  delay_ms: DelayMs,
+  airtime: WholePercent,
+  withhold: Share,
+  top: FewRows,
+) with scenarios {
+  with_tool(() => expect_plain_report(recipe.slots(), delay_ms, airtime, withhold, top))
+}
+
+test "so are those of a log with many ties, whatever is withheld" with scenarios {
+  ending = each(true, false)
+  slots = List.filled_by(200, slot => if slot < 150 { slot % 47 != 5 } else { ending })
+  with_tool(() => expect_plain_report(slots, 150, 100, 25, 60))
 }
 
 test "it says why when no parity is recommended" with scenarios {

@@ -227,3 +227,13 @@ test "rests of a few strokes count for no rate" {
   expect practice.leading_periods() == [50.0]
   expect shows_a_leading_rate(practice, 50, 0.03)
 }
+
+// Unlike the tests with fixed seeds, this one tries new practices for as long as `--for` runs.
+test "any clean practice shows a rate that was paddled" (seed: u32) {
+  var practice = Practice.new(seed)
+  second = [20, 25, 40, 50, 100][practice.rng.below(5)]
+  periods = List.filled_by(4, _ => F64(second / 4 + 1 + practice.rng.below(15 * second / 4)))
+  practice.paddle_pieces(periods, second, Style { ..clean, dip: 0.1 + 0.7 * practice.rng.float() })
+  expect period_shown(practice, second) is some(shown)
+    and practice.held.any(piece => piece.period == shown)
+}
