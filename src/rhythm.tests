@@ -237,3 +237,11 @@ test "any clean practice shows a rate that was paddled" (seed: u32) {
   expect period_shown(practice, second) is some(shown)
     and practice.held.any(piece => piece.period == shown)
 }
+
+test "so does any uneven one, to within 3%" (seed: u32) {
+  var practice = Practice.new(seed)
+  periods = List.filled_by(4, _ => 60.0 * 50.0 / (40.0 + 70.0 * practice.rng.float()))
+  practice.paddle_pieces(periods, 50, uneven)
+  expect period_shown(practice, 50) is some(shown)
+    and practice.held.any(piece => (piece.period / shown - 1.0).abs() <= 0.03)
+}
