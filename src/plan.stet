@@ -34,6 +34,11 @@ pub fn Plan.make(log: PacketLog, limits: Limits, withhold: Share) -> Plan {
     every trial in result.ranking.trials { trial.saved <= 0 }
   }
 
+  // The recommended layout wins its ties too.
+  claim if result.ranking.recommended() is some(best) {
+    every trial in result.ranking.trials { trial == best or best.beats(trial) }
+  }
+
   // Both counts are what a receiver would have rebuilt with the recommended layout.
   claim if result.ranking.recommended() is some(best) {
     best.saved == rebuilt_readings(result.learning, best.layout)
