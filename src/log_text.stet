@@ -67,13 +67,11 @@ pub fn parse(file: [u8]) -> PacketLog {
   prove text == body
   while at < text.size {
     invariant 0 <= at <= text.size and is_outside_comment(text, at)
-    invariant every earlier in 0..at { is_understood(text, earlier) }
     invariant size == packets(text, at).size and holds(words, word, packets(text, at))
 
     symbol = text[at]
     if packet_symbols.has(symbol) {
       proof packet_is_added(words, word, packets(text, at), symbol is '1' | '.')
-      prove packets(text, at + 1) == packets(text, at) + [symbol is '1' | '.']
       word |= u64(Int((symbol == '1') | (symbol == '.'))) << (size % 64)
       size += 1
       if size % 64 == 0 { words.push(replace(edit word, 0)) }
@@ -84,12 +82,10 @@ pub fn parse(file: [u8]) -> PacketLog {
       proof comment_is_skipped(text, at, end_of_comment(text, at))
       at = end_of_comment(text, at)
     } else {
-      prove not is_understood(text, at)
       fail unknown_symbol_after(text[..at])
     }
   }
 
-  proof last_word_is_added(words, word, packets(text, at))
   words.push(word)
   PacketLog.of_words(words, size)
 }

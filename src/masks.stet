@@ -29,8 +29,6 @@ pub proof fn count_splits(from: Int, middle: Int, to: Int, passes: fn(Int) -> Bo
   require from <= middle <= to
   claim range_list(from, to).count(passes)
     == range_list(from, middle).count(passes) + range_list(middle, to).count(passes)
-
-  range_list_join(from, middle, to)
 }
 
 pub proof fn ones_add_up(mask: [u64], words: Int) {
@@ -41,6 +39,5 @@ pub proof fn ones_add_up(mask: [u64], words: Int) {
   if words > 0 {
     ones_add_up(mask, words - 1)
     ones_count(mask[words - 1], 64 * (words - 1), bit => is_set(mask, bit))
-    count_splits(0, 64 * (words - 1), 64 * words, bit => is_set(mask, bit))
   }
 }

@@ -52,9 +52,6 @@ pub fn PacketLog.lost_count(self) -> Int {
     masks.count_splits(0, @size, 64 * @words.size, bit => is_set(@words, bit))
     prove every bit in @size..64 * @words.size { not @has_packet(bit) and not is_set(@words, bit) }
     prove range_list(@size, 64 * @words.size).count(bit => is_set(@words, bit)) == 0
-    prove range_list(0, @size).count(bit => is_set(@words, bit))
-        + range_list(0, @size).count(slot => not @has_packet(slot))
-      == @size
   }
 
   @size - @words.sum(word => word.count_ones())

@@ -29,9 +29,6 @@ pub proof fn no_reading_waits_too_long(limits: Limits, layout: Layout, slot: Int
 
   spec wait = layout.parity_slot(slot) - slot
   claim 0 < wait and wait * limits.interval.micros() <= limits.max_delay.micros()
-
-  slot_is_in_its_group(layout, slot)
-  group_has_its_slots(layout, first_of(layout, slot), place_of(layout, slot))
 }
 
 // And after any number of slots, the parity packets so far are within the airtime limit.
@@ -43,7 +40,6 @@ pub proof fn airtime_is_never_exceeded(limits: Limits, layout: Layout, slots: In
 
   parity_follows_group_starts(layout, slots)
   group_starts_are_counted(layout, max(slots - layout.group * layout.spacing, 0))
-  prove sent * layout.group <= slots
   scaling_keeps_order(100 * 100, layout.group * limits.max_airtime.units, sent)
 }
 
@@ -56,7 +52,6 @@ pub proof fn each_mended_group_is_one_reading(log: PacketLog, layout: Layout) {
   claim mended_groups(log, layout) == rebuilt_readings(log, layout)
 
   groups_match_readings(log, layout, log.size)
-  prove layout.group * layout.spacing >= 1
   masks.counts_match(
     0,
     0,

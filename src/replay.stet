@@ -53,6 +53,7 @@ pub fn saved_by_group(
     one_lost.fill(0)
     proof nothing_is_lost_at_first(tile, intact, one_lost)
     for readings_so_far in 0..=largest {
+      // The masks say which groups have lost none of their readings so far, and which just one.
       invariant tile.has_masks(readings_so_far, intact, one_lost)
       invariant every group in smallest..=largest {
         counted = if group < readings_so_far { end } else { tile_start }
@@ -118,17 +119,6 @@ simd fn add_slot(
 
   var hopeful = u64(0)
   for i in 0..intact.size {
-    invariant every j in 0..i {
-      (intact[j], one_lost[j], rebuilt[j])
-        == stepped(window(words[j], words[j + 1], shift), (old intact)[j], (old one_lost)[j])
-    }
-
-    invariant every j in i..intact.size {
-      intact[j] == (old intact)[j] and one_lost[j] == (old one_lost)[j]
-    }
-
-    invariant hopeful != 0 or every j in 0..i { intact[j] == 0 and one_lost[j] == 0 }
-
     arrived = window(words[i], words[i + 1], shift)
     rebuilt[i] = one_lost[i] & arrived
     one_lost[i] = rebuilt[i] | (intact[i] & ~arrived)
@@ -152,21 +142,15 @@ simd fn count_group_starts(mask: [u64], first_slot: Int, layout: Layout) -> Int 
     step = 64 % block
     for at, word in mask {
       invariant phase == (first_slot + 64 * at) % block
-      invariant count == starts_set(mask, first_slot, layout, 64 * at)
 
       proof word_adds_its_starts(mask, first_slot, layout, starts, at)
-      proof remainders_add(first_slot + 64 * at, 64, block)
       count += (word & turned(starts, block, phase)).count_ones()
       phase += if phase + step < block { step } else { step - block }
     }
   } else {
     end = 64 * mask.size
     for start in -phase..end by block {
-      invariant first_slot + start >= 0 and (first_slot + start) % block == 0
-      invariant count == starts_set(mask, first_slot, layout, min(max(start, 0), end))
-
       proof block_adds_its_starts(mask, first_slot, layout, start)
-      proof remainders_add(first_slot + start, block, block)
       count += count_bits(mask, max(start, 0), min(start + layout.spacing, end))
     }
   }
@@ -184,9 +168,6 @@ inline fn starts_in_word(block: Int, spacing: Int) -> u64 {
     invariant bit % block == 0
     invariant every k in 0..64 { has_bit(starts, k) == (k < bit and k % block < spacing) }
 
-    proof run_is_added(starts, spacing, bit)
-    proof remainders_in_block(bit, block)
-    proof remainders_add(bit, block, block)
     starts |= lowest_bits(spacing) <<% bit
   }
 
@@ -215,6 +196,7 @@ inline fn count_bits(mask: [u64], from: Int, to: Int) -> Int {
   for at, next in mask[from / 64 + 1..last + 1] {
     spec first = 64 * (from / 64 + at)
 
+    // `word` has the 64 bits from `first`, apart from any before `from`.
     invariant every k in 0..64 {
       has_bit(word, k) == (first + k >= from and is_set(mask, first + k))
     }
@@ -222,7 +204,6 @@ inline fn count_bits(mask: [u64], from: Int, to: Int) -> Int {
     invariant count == range_list(0, first).count(bit => bit >= from and is_set(mask, bit))
 
     proof masks.ones_count(word, first, bit => bit >= from and is_set(mask, bit))
-    proof masks.count_splits(0, first, first + 64, bit => bit >= from and is_set(mask, bit))
     count += word.count_ones()
     word = next
   }

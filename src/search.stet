@@ -121,6 +121,5 @@ proof fn spacings_share_no_layout(by_spacing: [List<Trial>], smallest: Int) {
   if by_spacing.last() is some(last) {
     earlier = by_spacing[..by_spacing.size - 1]
     spacings_share_no_layout(earlier, smallest)
-    prove joined == earlier.flat_map(trials => trials) + last
   }
 }

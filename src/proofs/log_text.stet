@@ -28,24 +28,6 @@ proof fn packet_is_added(words: [u64], word: u64, slots: [Bool], arrived: Bool) 
   }
 
   unfold holds(words, word, slots)
-  zero_has_no_bits()
-  bit_is_added(word, slots.size % 64, arrived)
-  unfold holds(words + [next], 0, slots + [arrived])
-  unfold holds(words, next, slots + [arrived])
-}
-
-proof fn bit_is_added(word: u64, at: Int, arrived: Bool) {
-  require 0 <= at < 64
-  claim every k in 0..64 {
-    has_bit(word | (u64(Int(arrived)) << at), k) == (has_bit(word, k) or (arrived and k == at))
-  } by bits
-}
-
-proof fn last_word_is_added(words: [u64], word: u64, slots: [Bool]) {
-  require holds(words, word, slots)
-  claim every slot, arrived in slots { is_set(words + [word], slot) == arrived }
-
-  unfold holds(words, word, slots)
 }
 
 proof fn comment_is_skipped(text: [u8], start: Int, end: Int) {
@@ -56,5 +38,4 @@ proof fn comment_is_skipped(text: [u8], start: Int, end: Int) {
   claim packets(text, end) == packets(text, start)
 
   if end > start + 1 { comment_is_skipped(text, start, end - 1) }
-  prove is_comment(text, end - 1)
 }

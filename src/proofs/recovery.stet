@@ -19,9 +19,7 @@ proof fn slot_is_in_its_group(layout: Layout, slot: Int) {
 
   (spacing, block) = (layout.spacing, layout.group * layout.spacing)
   lane = slot % block % spacing
-  quotient_bound(slot % block, spacing, layout.group)
   division_is_unique(slot, spacing, slot / block * layout.group + place_of(layout, slot), lane)
-  division_is_unique(first_of(layout, slot), block, slot / block, lane)
 }
 
 proof fn group_has_its_slots(layout: Layout, first: Int, place: Int) {
@@ -30,19 +28,12 @@ proof fn group_has_its_slots(layout: Layout, first: Int, place: Int) {
   spec slot = first + place * layout.spacing
   claim first <= slot < first + layout.group * layout.spacing
   claim first_of(layout, slot) == first and place_of(layout, slot) == place
-
-  (spacing, block) = (layout.spacing, layout.group * layout.spacing)
-  division_is_unique(slot, block, first / block, first % block + place * spacing)
-  division_is_unique(slot, spacing, first / block * layout.group + place, first % block)
-  division_is_unique(slot % block, spacing, place, first % block)
 }
 
 proof fn count_is_one(size: Int, at: Int, passes: fn(Int) -> Bool) {
   require 0 <= at < size, passes(at)
   claim (range_list(0, size).count(passes) == 1) == every i in 0..size { i == at or not passes(i) }
 
-  masks.count_splits(0, at, size, passes)
-  masks.count_splits(at, at + 1, size, passes)
   count_is_zero(0, at, passes)
   count_is_zero(at + 1, size, passes)
 }
@@ -131,14 +122,6 @@ proof fn other_group_adds_none(log: PacketLog, layout: Layout, first: Int) {
   } by {
     lost_reading_is_rebuilt_if_mended(log, layout, slot)
   }
-
-  masks.counts_match(
-    0,
-    0,
-    log.size,
-    slot => is_rebuilt_before(log, layout, slot, first + 1),
-    slot => is_rebuilt_before(log, layout, slot, first),
-  )
 }
 
 proof fn groups_match_readings(log: PacketLog, layout: Layout, end: Int) {
@@ -147,9 +130,7 @@ proof fn groups_match_readings(log: PacketLog, layout: Layout, end: Int) {
     == rebuilt_before(log, layout, end)
 
   if end == 0 {
-    prove every slot in 0..log.size { first_of(layout, slot) >= 0 } by {
-      slot_is_in_its_group(layout, slot)
-    }
+    prove every slot in 0..log.size { first_of(layout, slot) >= 0 }
   } else {
     groups_match_readings(log, layout, end - 1)
     if is_mended(log, layout, end - 1) {
@@ -172,13 +153,7 @@ proof fn parity_follows_group_starts(layout: Layout, slots: Int) {
     first = slots - 1 - block
     if first >= 0 and layout.starts_group(first) {
       group_has_its_slots(layout, first, 0)
-      prove layout.parity_slot(first) == slots - 1
-      prove carries_parity(layout, slots - 1)
     } else {
-      prove every reading in 0..slots - 1 { first_of(layout, reading) != first } by {
-        slot_is_in_its_group(layout, reading)
-      }
-
       prove not carries_parity(layout, slots - 1)
     }
   }
@@ -194,10 +169,6 @@ proof fn group_starts_are_counted(layout: Layout, slots: Int) {
   if slots > 0 {
     last = slots - 1
     group_starts_are_counted(layout, last)
-    if last % block + 1 < block {
-      division_is_unique(slots, block, last / block, last % block + 1)
-    } else {
-      division_is_unique(slots, block, last / block + 1, 0)
-    }
+    if last % block + 1 == block { division_is_unique(slots, block, last / block + 1, 0) }
   }
 }

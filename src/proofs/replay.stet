@@ -48,30 +48,11 @@ spec fn stepped(arrived: u64, intact: u64, one_lost: u64) -> (u64, u64, u64) {
   (intact & arrived, (one_lost & arrived) | (intact & ~arrived), one_lost & arrived)
 }
 
-proof fn step_of_one_bit(arrived: u64, intact: u64, one_lost: u64, k: Int) {
-  require 0 <= k < 64
-
-  spec next = stepped(arrived, intact, one_lost)
-  claim has_bit(next.0, k) == (has_bit(intact, k) and has_bit(arrived, k)) by bits
-  claim has_bit(next.1, k)
-    == has_bit(if has_bit(arrived, k) { one_lost } else { intact }, k) by bits
-  claim has_bit(next.2, k) == (has_bit(one_lost, k) and has_bit(arrived, k)) by bits
-}
-
 proof fn nothing_is_lost_at_first(tile: Tile, intact: [u64], one_lost: [u64]) {
   require tile.end <= tile.start + 64 * intact.size
   require every word in intact { word == u64.max_value() }
   require every word in one_lost { word == 0 }
   claim tile.has_masks(0, intact, one_lost)
-
-  prove every k in 0..64 { has_bit(u64.max_value(), k) and not has_bit(0, k) } by bits
-}
-
-proof fn one_more_reading(log: PacketLog, first: Int, spacing: Int, readings: Int) {
-  require readings >= 0
-  claim losses(log, first, spacing, readings) >= 0
-  claim losses(log, first, spacing, readings + 1)
-    == losses(log, first, spacing, readings) + Int(not log.has_packet(first + readings * spacing))
 }
 
 // The 64 slots from `slot + 64 * at`.
@@ -114,21 +95,9 @@ proof fn slot_is_added(
       and is_set(one_lost, bit)
         == (if arrived { is_set(before.1, bit) } else { is_set(before.0, bit) })
       and is_set(rebuilt, bit) == (is_set(before.1, bit) and arrived)
-  } by {
-    i = bit / 64
-    step_of_one_bit(slots_from(log, slot, i), before.0[i], before.1[i], bit % 64)
-    prove has_bit(slots_from(log, slot, i), bit % 64) == log.has_packet(slot + bit)
   }
 
   unfold tile.has_masks(readings, before.0, before.1)
-  prove every bit in 0..tile.open_groups(readings) {
-    is_set(intact, bit) == (tile.lost(bit, readings + 1) == 0)
-      and is_set(one_lost, bit) == (tile.lost(bit, readings + 1) == 1)
-  } by {
-    one_more_reading(log, tile.start + bit, tile.spacing, readings)
-  }
-
-  unfold tile.has_masks(readings + 1, intact, one_lost)
 }
 
 proof fn tile_adds_its_groups(tile: Tile, layout: Layout, rebuilt: [u64]) {
@@ -139,7 +108,6 @@ proof fn tile_adds_its_groups(tile: Tile, layout: Layout, rebuilt: [u64]) {
 
   (start, size) = (tile.start, tile.end - tile.start)
   (low, high) = (min(size, 64 * rebuilt.size), max(size, 64 * rebuilt.size))
-  prove every bit in low..high { not is_set(rebuilt, bit) }
   masks.count_splits(0, low, high, bit => is_set(rebuilt, bit) and layout.starts_group(start + bit))
   prove starts_set(rebuilt, start, layout, low) == starts_set(rebuilt, start, layout, high)
   masks.counts_match(
@@ -149,7 +117,6 @@ proof fn tile_adds_its_groups(tile: Tile, layout: Layout, rebuilt: [u64]) {
     bit => is_set(rebuilt, bit) and layout.starts_group(start + bit),
     first => is_mended(tile.log, layout, first),
   )
-  masks.count_splits(0, start, tile.end, first => is_mended(tile.log, layout, first))
 }
 
 proof fn empty_masks_mean_two_lost(
@@ -163,12 +130,6 @@ proof fn empty_masks_mean_two_lost(
   require tile.open_groups(readings) <= 64 * width, tile.has_masks(readings, intact, one_lost)
   require every i in 0..width { intact[i] == 0 and one_lost[i] == 0 }
   claim tile.is_hopeless(readings)
-
-  zero_has_no_bits()
-  unfold tile.has_masks(readings, intact, one_lost)
-  prove every bit in 0..tile.open_groups(readings) { tile.lost(bit, readings) >= 2 } by {
-    prove not is_set(intact, bit) and not is_set(one_lost, bit)
-  }
 }
 
 proof fn larger_groups_mend_nothing(tile: Tile, readings: Int) {
@@ -179,10 +140,8 @@ proof fn larger_groups_mend_nothing(tile: Tile, readings: Int) {
     }
   } by {
     (log, group, spacing) = (tile.log, layout.group, tile.spacing)
-    prove group * spacing >= readings * spacing
     prove every first in tile.start..tile.end { not is_mended(log, layout, first) } by {
       masks.count_splits(0, readings, group, i => not log.has_packet(first + i * spacing))
-      prove losses(log, first, spacing, group) >= tile.lost(first - tile.start, readings)
     }
 
     masks.count_splits(0, tile.start, tile.end, first => is_mended(log, layout, first))
@@ -199,26 +158,6 @@ proof fn remainders_add(a: Int, b: Int, block: Int) {
 
   spec sum = a % block + b % block
   claim (a + b) % block == if sum < block { sum } else { sum - block }
-
-  if sum < block {
-    division_is_unique(a + b, block, a / block + b / block, sum)
-  } else {
-    division_is_unique(a + b, block, a / block + b / block + 1, sum - block)
-  }
-}
-
-proof fn remainders_in_block(start: Int, block: Int) {
-  require start >= 0, block >= 1, start % block == 0
-  claim every slot in start..start + block { slot % block == slot - start } by {
-    division_is_unique(slot, block, start / block, slot - start)
-  }
-}
-
-proof fn run_is_added(word: u64, size: Int, from: Int) {
-  require 0 <= size < 64, 0 <= from < 64
-  claim every k in 0..64 {
-    has_bit(word | (lowest_bits(size) <<% from), k) == (has_bit(word, k) or from <= k < from + size)
-  } by bits
 }
 
 proof fn low_bits_are_cleared(word: u64, count: Int) {
@@ -233,13 +172,9 @@ proof fn low_ones_count(word: u64, first: Int, top: Int, passes: fn(Int) -> Bool
   claim (word <<% (63 - top)).count_ones() == range_list(first, first + top + 1).count(passes)
 
   low = first + top - 63
-  prove every k in 0..64 {
-    has_bit(word <<% (63 - top), k) == has_bit(word, k + top - 63)
-  } by bits
 
   masks.ones_count(word <<% (63 - top), low, bit => bit >= first and passes(bit))
   masks.count_splits(low, first, low + 64, bit => bit >= first and passes(bit))
-  masks.counts_match(first, first, top + 1, bit => bit >= first and passes(bit), passes)
 }
 
 proof fn word_adds_its_starts(mask: [u64], first_slot: Int, layout: Layout, starts: u64, at: Int) {
@@ -264,19 +199,10 @@ proof fn word_adds_its_starts(mask: [u64], first_slot: Int, layout: Layout, star
   }
 
   word = mask[at]
-  prove every k in 0..64 {
-    has_bit(word & picked, k) == (has_bit(word, k) and has_bit(picked, k))
-  } by bits
 
   masks.ones_count(
     word & picked,
     64 * at,
-    bit => is_set(mask, bit) and layout.starts_group(first_slot + bit),
-  )
-  masks.count_splits(
-    0,
-    64 * at,
-    64 * at + 64,
     bit => is_set(mask, bit) and layout.starts_group(first_slot + bit),
   )
 }
@@ -296,7 +222,6 @@ proof fn block_adds_its_starts(mask: [u64], first_slot: Int, layout: Layout, sta
 
   (from, to) = (max(start, 0), min(start + block, end))
   middle = max(from, min(start + spacing, end))
-  remainders_in_block(first_slot + start, block)
   prove every bit in from..to { (first_slot + bit) % block == bit - start }
   masks.count_splits(
     0,
