@@ -1,7 +1,11 @@
 # Notes
 
 ## Open questions
-None.
+- Is rule 7 meant to cover ragged strokes and faint dips? It isn't always met there: README.md's
+  table has a false rate in 2 of 2,000 practices whose strokes are up to 10% uneven, and in up to 12
+  of 2,000 whose dips lose 60% of their packets or fewer. Showing no rate whenever there's doubt
+  would make that rarer, but would also hide rates that are right. For now, the best estimate is
+  shown.
 
 ## Rules that must always hold
 1. The number of readings that a layout is said to save is exactly what a receiver would have

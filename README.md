@@ -61,7 +61,8 @@ The exit code is 0 after a report, 2 for a bad option or log, and 3 if the repor
 written.
 
 **A log** has one symbol for each slot: `1` or `.` if its packet arrived, and `0`, `x` or `X` if it
-was lost. Blanks and line breaks are ignored, and `#` starts a comment.
+was lost. Blanks and line breaks are ignored, and `#` starts a comment, which runs to the end of
+its line. A line ends with LF, CR LF or CR. A byte order mark at the start is skipped.
 
 **A layout** has a group size and a spacing. A group's readings are `spacing` slots apart, and its
 parity packet, their XOR, goes out as an extra packet `spacing` slots after the last of them. With
@@ -112,24 +113,42 @@ of paddling (3.6 million packets) take about 0.1 s and 13 MB. 100 million packet
 
 ## What's proved
 
-- The chosen layout meets both limits, by the formulas above.
-- Every layout that meets both limits is tried, unless its first parity packet would be due after
-  the end of the learning stretch.
-- No layout that was tried has a higher count of saved readings than the chosen one, and none is
-  chosen only if no count is above zero. The counts themselves are only tested.
-- Two logs of the same length that differ only in the withheld stretch get the same ranking of
-  layouts, and so the same choice. They also get the very same learning stretch. That the rhythm is
-  found from that stretch alone is only tested.
-- The learning and withheld stretches are the log's start and the rest of it, slot for slot.
+- **The log.** A log with anything but the symbols, blanks and comments above is refused, with exit
+  code 2 and no report. Any other is read packet for packet.
+- **The counts.** Each layout's count, and the withheld stretch's, is exactly the number of lost
+  readings whose parity packet arrived, along with all the other readings in their group. So a lost
+  parity packet saves nothing. The count of lost packets is exact too.
+- **The limits.** With any layout that's tried, each reading's parity packet is due within the delay
+  limit. The parity packets sent since the start are never over the airtime limit.
+- **The choice.** No layout within the limits would have saved more of the learning stretch than the
+  chosen one, and none is chosen just when none would have saved anything. Each of those layouts is
+  tried once, unless its first parity packet would be due after that stretch's end.
+- **The order.** The whole ranking goes by most readings saved, then least airtime, and then least
+  delay. The chosen layout is its first.
+- **The withheld stretch.** The two stretches are the log's start and the rest of it, slot for slot.
+  Two logs of the same length that differ only in the withheld stretch get the same report, word for
+  word, up to its last section. That section finds no rate and chooses no layout.
+- **The command.** A run that gives a report prints just the one for all of the input that it read,
+  with the limits and the withheld share that its options hold.
+
+The proofs of the counts, the limits, the choice and the order stop at the numbers that the report
+is given, and don't cover how it words them. Reading the symbols is proved to finish without a
+crash. The other proofs are about runs that finish, and indexes and arithmetic that aren't proved
+safe are checked at run time.
+
+The claims take the rule for saving a reading from src/recovery.stet and src/layout.stet, and the
+log's format from src/log_text.stet. `stet prove --list-claims` lists them.
 
 ## What's only tested
 
-- The counts of saved readings. They're compared with a plain sender and receiver that XOR real
-  values, on every log of ten slots and on generated logs. That radio also checks the delay and
-  airtime that the chosen layout really takes. A separate loop checks counts on 3.6 million packets.
-- The burst lengths, against a plain count. The rhythm and the model are estimates, and are tested
-  on made-up logs whose true values are known, including practices with several rates and rests. No
-  log from a real boat has been tried.
-- Breaking ties, reading the log and the options, and printing the report.
-
-Indexes and arithmetic that aren't proved safe are checked at run time.
+- That the rule for saving a reading is what a real receiver does. The counts are compared with a
+  plain sender and receiver that XOR real values, on every log of ten slots and on generated logs. A
+  separate loop checks the built program's counts on 3.6 million packets.
+- Wording the report. The layouts, counts, delays and percentages that it prints for generated logs
+  and limits are compared with that plain radio's.
+- The burst lengths, against a plain count.
+- The rhythm and the model, which are estimates. They're tested on made-up logs whose true values
+  are known, including generated practices with several rates and rests. So it isn't proved that the
+  rate shown was paddled, and the table above has cases where it wasn't. No log from a real boat has
+  been tried.
+- Reading the options, opening the right file, and the line and column given for a damaged log.
