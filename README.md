@@ -121,7 +121,7 @@ of paddling (3.6 million packets) take about 0.1 s and 13 MB. 100 million packet
 - **The limits.** With any layout that's tried, each reading's parity packet is due within the delay
   limit. The parity packets sent since the start are never over the airtime limit.
 - **The choice.** No layout within the limits would have saved more of the learning stretch than the
-  chosen one, and none is chosen just when none would have saved anything. Each of those layouts is
+  chosen one, and none is chosen just when none would have saved anything. Every allowed layout is
   tried once, unless its first parity packet would be due after that stretch's end.
 - **The order.** The whole ranking goes by most readings saved, then least airtime, and then least
   delay. The chosen layout is its first.
