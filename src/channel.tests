@@ -97,3 +97,26 @@ test "any model is made of real chances, with the bad state the worse" (recipe: 
     expect 0.0 < model.good.leave <= 1.0 and 0.0 < model.bad.leave <= 1.0
   }
 }
+
+test "one outage on a lossy link is the bad state" {
+  var rng = random.new(1)
+  slots = List.filled_by(60_000, slot => not (30_000 <= slot < 30_100 or rng.chance(0.25)))
+  expect fit(pack(slots)) is some(model)
+    and (model.good.loss - 0.25).abs() < 0.01
+    and model.bad.loss > 0.95
+}
+
+test "a link that's worse for a minute at a time has two states" {
+  var rng = random.new(1)
+  slots =
+    List.filled_by(30_000, slot => not rng.chance(if slot / 3000 % 2 == 0 { 0.02 } else { 0.05 }))
+  expect fit(pack(slots)) is some(model)
+    and (model.good.loss - 0.02).abs() < 0.005
+    and (model.bad.loss - 0.05).abs() < 0.005
+}
+
+test "so does one whose dips last a single slot" {
+  expect fit(log_of("x....".repeat(500))) is some(model)
+    and model.good.loss < 0.01
+    and model.bad.leave > 0.99
+}
