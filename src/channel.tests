@@ -1,5 +1,5 @@
 import random
-import ./samples { Recipe, log_of, pack }
+import ./samples { Recipe, log_of, pack, unpack }
 
 // The textbook forward-backward pass, a slot at a time.
 fn plain_counts(slots: [Bool], chances: Events) -> (Events, F64) {
@@ -119,4 +119,29 @@ test "so does one whose dips last a single slot" {
   expect fit(log_of("x....".repeat(500))) is some(model)
     and model.good.loss < 0.01
     and model.bad.leave > 0.99
+}
+
+// How much better than independent losses a model explains a log, as a log-likelihood.
+fn plain_gain(slots: [Bool], model: Model) -> F64 {
+  (good, bad) = (model.good, model.bad)
+  moves = [[1.0 - good.leave, good.leave], [bad.leave, 1.0 - bad.leave]]
+  loss = F64(slots.count(arrived => not arrived)) / F64(slots.size)
+  two = Events { moves, packets: [[good.loss, 1.0 - good.loss], [bad.loss, 1.0 - bad.loss]] }
+  one = Events { moves, packets: [[loss, 1.0 - loss], [loss, 1.0 - loss]] }
+  plain_counts(slots, two).1 - plain_counts(slots, one).1
+}
+
+// The fit may stop a little short of the top, and a gain under 14 is too small to report here.
+test "the fit explains a log about as well as the link that made it, however long its stays" {
+  (low, high) = each((0.002, 0.03), (0.05, 0.15), (0.02, 0.9), (0.3, 1.0), (0.0, 0.6), (0.6, 0.8))
+  leaves = [0.9, 0.3, 0.02, 0.002, 0.0002]
+  truth = Model {
+    good: State { loss: low, leave: leaves[each(0..5)] },
+    bad: State { loss: high, leave: leaves[each(0..5)] },
+  }
+
+  log = simulate_link(truth, 10_000, seed: 1)
+  slots = unpack(log)
+  reached = fit(log).map(model => plain_gain(slots, model)) else 0.0
+  expect max(reached, 14.0) >= 0.95 * plain_gain(slots, truth)
 }
