@@ -8,6 +8,12 @@ import ./packet_log { PacketLog, lowest_bits }
 
 const max_rounds = 200
 
+// This many rounds show which of several guesses is worth going on from.
+const trial_rounds = 5
+
+// Fits whose log-likelihoods are closer than this are equally good.
+const least_lead = 1.0
+
 // The fit stops when a round adds less than this to the log-likelihood, for each lost packet.
 const least_gain = 1e-6
 
@@ -31,15 +37,7 @@ pub fn fit(log: PacketLog) -> Model? {
   if not 0 < lost < log.size { return none }
 
   loss = F64(lost) / F64(log.size)
-  patterns = patterns_of(log)
-  var chances = first_guess(loss), likelihood = -F64.infinity()
-  var forward = List.filled(patterns.size, even_odds)
-  for _ in 0..max_rounds {
-    (counts, reached) = expected_counts(patterns, chances, edit forward)
-    chances = Events { moves: to_chances(counts.moves), packets: to_chances(counts.packets) }
-    gain = reached - replace(edit likelihood, reached)
-    if gain < least_gain * F64(lost) { break }
-  }
+  Fit { chances, likelihood } = best_fit(patterns_of(log), lost, loss)
 
   // The Bayesian information criterion charges for the three extra parameters.
   independent = F64(lost) * loss.ln() + F64(log.size - lost) * (1.0 - loss).ln()
@@ -54,11 +52,52 @@ pub fn fit(log: PacketLog) -> Model? {
 // `packets[a][0]` is for a loss in state a, and `packets[a][1]` for an arrival.
 data Events { moves: Matrix, packets: Matrix }
 
-fn first_guess(loss: F64) -> Events {
+// `likelihood` is a logarithm.
+data Fit { chances: Events, likelihood: F64 }
+
+// Baum-Welch only climbs the hill that it starts on. So the fit that starts from a paddle's dips
+// has to hold its own against the most promising of the other kinds of link.
+fn best_fit(patterns: [Pattern], lost: Int, loss: F64) -> Fit {
+  var forward = List.filled(patterns.size, even_odds)
+  dips = guess([loss / 4.0, (1.0 + loss) / 2.0], [0.05, 0.1])
+  usual = climb(patterns, lost, dips, max_rounds, edit forward)
+  trials =
+    other_guesses(loss).map(start => climb(patterns, lost, start, trial_rounds, edit forward))
+  leader = trials.max_by(trial => trial.likelihood) else panic("there are other guesses")
+  rival = climb(patterns, lost, leader.chances, max_rounds, edit forward)
+  if rival.likelihood > usual.likelihood + least_lead { rival } else { usual }
+}
+
+// `loss` is the whole log's.
+fn other_guesses(loss: F64) -> List<Events> {
+  (few, most) = (loss / 10.0, (9.0 + loss) / 10.0)
+  spread = loss * (1.0 - loss) / 2.0
+  brief_dips = guess([few, most], [loss, 1.0 - loss])
+  long_spells = guess([loss - spread, loss + spread], [1e-3, 1e-3])
+  rare_outages = guess([loss, most], [1e-5, 0.02])
+  rare_lulls = guess([few, loss], [0.01, 1e-5])
+  [brief_dips, long_spells, rare_outages, rare_lulls]
+}
+
+// Each pair has the good state's chance, and then the bad one's.
+fn guess(loss: Pair, leave: Pair) -> Events {
   Events {
-    moves: [[0.95, 0.05], [0.1, 0.9]],
-    packets: [[loss / 4.0, 1.0 - loss / 4.0], [(1.0 + loss) / 2.0, (1.0 - loss) / 2.0]],
+    moves: [[1.0 - leave[0], leave[0]], [leave[1], 1.0 - leave[1]]],
+    packets: [[loss[0], 1.0 - loss[0]], [loss[1], 1.0 - loss[1]]],
   }
+}
+
+// Improves on `start`, for at most `rounds` rounds.
+fn climb(patterns: [Pattern], lost: Int, start: Events, rounds: Int, edit forward: [Pair]) -> Fit {
+  var chances = start, likelihood = -F64.infinity()
+  for _ in 0..rounds {
+    (counts, reached) = expected_counts(patterns, chances, edit forward)
+    chances = Events { moves: to_chances(counts.moves), packets: to_chances(counts.packets) }
+    gain = reached - replace(edit likelihood, reached)
+    if gain < least_gain * F64(lost) { break }
+  }
+
+  Fit { chances, likelihood }
 }
 
 fn to_chances(counts: Matrix) -> Matrix { [shares(counts[0]), shares(counts[1])] }
