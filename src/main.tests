@@ -314,3 +314,19 @@ test "the rate is the same whatever is paddled in the withheld stretch" with sce
     expect rhythm_line(learning + withheld, 50).starts_with("50.0 strokes a minute")
   })
 }
+
+// Returns the rows for the good and the bad state, or neither if there's no model.
+fn state_rows(learning: Str) -> List<Text> {
+  run = run_command("{usual} --withhold 50", input: learning + learning)
+  section_of(run.stdout, "Good and bad states")[1..]
+}
+
+test "a sensor that dies, or starts late, has its true share of good time" with scenarios {
+  with_tool(() => {
+    (alive, dead) = (".".repeat(3000), "x".repeat(1500))
+    expect state_rows(alive + dead)
+      == ["good 66.7% 0.0% 0.0% 3000.0", "bad 33.3% 100.0% 0.0% never left"]
+    expect state_rows(dead + alive)
+      == ["good 66.7% 0.0% 0.0% never left", "bad 33.3% 100.0% 0.1% 1500.0"]
+  })
+}
