@@ -20,16 +20,33 @@ const least_gain = 1e-6
 // Every event is taken to have happened this often, so that no chance is ever exactly 0.
 const prior_count = 1e-6
 
+// Once each state has been left this often, its share in the long run is within a percentage point
+// of its share of the log.
+const settled_exits = 30.0
+
 // `loss` is the chance of losing a packet, and `leave` that of changing state after a slot.
-pub data State { loss: F64, leave: F64 }
+// `slots` is how long the state was watched for, which is forever if its chances are known exactly.
+pub data State { loss: F64, leave: F64, slots: F64 = F64.infinity() }
 
 pub data Model { good: State, bad: State }
 
-// Returns the share of the time that the link spends in the bad state, in the long run.
-pub fn Model.bad_share(self) -> F64 { @good.leave / (@good.leave + @bad.leave) }
+// Returns the share of the time that the link spends in the bad state. A few stays say too little
+// about the long run, so it's then the log's own share.
+pub fn Model.bad_share(self) -> F64 {
+  if min(@good.exits(), @bad.exits()) < settled_exits {
+    return @bad.slots / (@good.slots + @bad.slots)
+  }
 
-// Returns how many slots a stay in this state lasts on average.
-pub fn State.mean_stay(self) -> F64 { 1.0 / @leave }
+  @good.leave / (@good.leave + @bad.leave)
+}
+
+// Returns how many slots a stay in this state lasts on average, or none if no stay was seen to end.
+pub fn State.mean_stay(self) -> F64? {
+  if @exits() < 0.5 { none } else { 1.0 / @leave }
+}
+
+// The states are hidden, so this is an expected count, and needn't be whole.
+fn State.exits(self) -> F64 { @slots * @leave }
 
 // Returns none if independent losses explain the log about as well as two states do.
 pub fn fit(log: PacketLog) -> Model? {
@@ -37,15 +54,23 @@ pub fn fit(log: PacketLog) -> Model? {
   if not 0 < lost < log.size { return none }
 
   loss = F64(lost) / F64(log.size)
-  Fit { chances, likelihood } = best_fit(patterns_of(log), lost, loss)
+  Fit { counts, likelihood } = best_fit(patterns_of(log), lost, loss)
 
   // The Bayesian information criterion charges for the three extra parameters.
   independent = F64(lost) * loss.ln() + F64(log.size - lost) * (1.0 - loss).ln()
   if likelihood - independent < 1.5 * F64(log.size).ln() { return none }
 
-  a = State { loss: chances.packets[0][0], leave: chances.moves[0][1] }
-  b = State { loss: chances.packets[1][0], leave: chances.moves[1][0] }
+  (a, b) = (state_of(counts, 0), state_of(counts, 1))
   if a.loss <= b.loss { Model { good: a, bad: b } } else { Model { good: b, bad: a } }
+}
+
+fn state_of(counts: Events, state: Int) -> State {
+  chances = chances_of(counts)
+  State {
+    loss: chances.packets[state][0],
+    leave: chances.moves[state][1 - state],
+    slots: counts.packets[state][0] + counts.packets[state][1],
+  }
 }
 
 // A chance or a count for each event. `moves[a][b]` is for going from state a to state b.
@@ -53,7 +78,7 @@ pub fn fit(log: PacketLog) -> Model? {
 data Events { moves: Matrix, packets: Matrix }
 
 // `likelihood` is a logarithm.
-data Fit { chances: Events, likelihood: F64 }
+data Fit { counts: Events, likelihood: F64 }
 
 // Baum-Welch only climbs the hill that it starts on. So the fit that starts from a paddle's dips
 // has to hold its own against the most promising of the other kinds of link.
@@ -64,7 +89,7 @@ fn best_fit(patterns: [Pattern], lost: Int, loss: F64) -> Fit {
   trials =
     other_guesses(loss).map(start => climb(patterns, lost, start, trial_rounds, edit forward))
   leader = trials.max_by(trial => trial.likelihood) else panic("there are other guesses")
-  rival = climb(patterns, lost, leader.chances, max_rounds, edit forward)
+  rival = climb(patterns, lost, leader.counts, max_rounds, edit forward)
   if rival.likelihood > usual.likelihood + least_lead { rival } else { usual }
 }
 
@@ -87,17 +112,21 @@ fn guess(loss: Pair, leave: Pair) -> Events {
   }
 }
 
-// Improves on `start`, for at most `rounds` rounds.
+// Improves on `start`, which may hold chances or counts, for at most `rounds` rounds.
 fn climb(patterns: [Pattern], lost: Int, start: Events, rounds: Int, edit forward: [Pair]) -> Fit {
-  var chances = start, likelihood = -F64.infinity()
+  var best = Fit { counts: start, likelihood: -F64.infinity() }
   for _ in 0..rounds {
-    (counts, reached) = expected_counts(patterns, chances, edit forward)
-    chances = Events { moves: to_chances(counts.moves), packets: to_chances(counts.packets) }
-    gain = reached - replace(edit likelihood, reached)
+    (counts, likelihood) = expected_counts(patterns, chances_of(best.counts), edit forward)
+    gain = likelihood - best.likelihood
+    best = Fit { counts, likelihood }
     if gain < least_gain * F64(lost) { break }
   }
 
-  Fit { chances, likelihood }
+  best
+}
+
+fn chances_of(counts: Events) -> Events {
+  Events { moves: to_chances(counts.moves), packets: to_chances(counts.packets) }
 }
 
 fn to_chances(counts: Matrix) -> Matrix { [shares(counts[0]), shares(counts[1])] }

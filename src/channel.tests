@@ -88,7 +88,7 @@ test "one outage in a long and otherwise perfect log" {
   log = log_of(".".repeat(50_000) + "x".repeat(100) + ".".repeat(50_000))
   model = fit(log) else panic("there are two states")
   expect model.good.loss < 1e-6 and model.bad.loss > 0.999
-  expect (model.bad.mean_stay() - 100.0).abs() < 1.0
+  expect model.bad.mean_stay() is some(stay) and (stay - 100.0).abs() < 1.0
 }
 
 test "any model is made of real chances, with the bad state the worse" (recipe: Recipe) {

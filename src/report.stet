@@ -126,7 +126,7 @@ fn state_row(name: Str, state: State, share: F64) -> List<Text> {
     as_percent(share),
     as_percent(state.loss),
     as_percent(state.leave),
-    state.mean_stay().to_fixed(1),
+    state.mean_stay().map(stay => stay.to_fixed(1)) else "never left",
   ]
 }
 
