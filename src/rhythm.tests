@@ -245,3 +245,11 @@ test "so does any uneven one, to within 3%" (seed: u32) {
   expect period_shown(practice, 50) is some(shown)
     and practice.held.any(piece => (piece.period / shown - 1.0).abs() <= 0.03)
 }
+
+// A Wi-Fi beacon comes every 102.4ms, which is 10.24 slots here.
+test "a beacon that takes a packet ten times a second isn't a stroke" {
+  beacon = List.filled_by(12_000, slot => 100 * slot % 1024 >= 100)
+  expect rhythm_of(pack(paddling(90.0, 67, seed: 1) + beacon)) is some(rhythm)
+    and (rhythm.period - 90.0).abs() < 2.7
+  expect rhythm_of(pack(beacon)) is none
+}
