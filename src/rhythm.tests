@@ -253,3 +253,27 @@ test "a beacon that takes a packet ten times a second isn't a stroke" {
     and (rhythm.period - 90.0).abs() < 2.7
   expect rhythm_of(pack(beacon)) is none
 }
+
+test "no pattern that's too fast counts as a rate, though its period falls between slots" {
+  second = each(50, 100, 200)
+  var practice = Practice.new(each(0..25))
+  period = 5.0 + (0.24 * F64(second) - 5.0) * practice.rng.float()
+  burst = F64(1 + practice.rng.below(3))
+  practice.paddle(period, 90 * second, Style { ..clean, dip: burst / period })
+  expect period_shown(practice, second) is none
+
+  stroke = F64(second)
+  practice.paddle(stroke, 30 * second, uneven)
+  expect period_shown(practice, second) is some(shown) and (shown / stroke - 1.0).abs() <= 0.03
+}
+
+test "strokes are still found with such a pattern all through them" {
+  var rng = random.new(each(0..25))
+  period = 5.0 + 19.0 * rng.float()
+  slots = paddling(90.0, 100, seed: 1)
+  jammed = List.filled_by(slots.size, slot => {
+    slots[slot] and (F64(slot) / period).floor() == (F64(slot + 1) / period).floor()
+  })
+
+  expect rhythm_of(pack(jammed)) is some(rhythm) and (rhythm.period - 90.0).abs() < 2.7
+}
