@@ -1,9 +1,19 @@
 // Groups timed strokes into steady pieces, and finds the rate that was held for the most time.
 import ./strokes { Timing }
 
-// `period`, its standard `error` and `time` are in slots. `evidence` is the log of how much better
-// a steady stroke explains the timings than chance does.
-pub data Piece { period: F64, error: F64, time: F64, is_exact: Bool, timings: Int, evidence: F64 }
+// A piece covers the slots from `start` to `end`. `period`, its standard `error` and `time` are in
+// slots too. `evidence` is the log of how much better a steady stroke explains the timings than
+// chance does.
+pub data Piece {
+  start: Int,
+  end: Int,
+  period: F64,
+  error: F64,
+  time: F64,
+  is_exact: Bool,
+  timings: Int,
+  evidence: F64,
+}
 
 // A longer piece is cut into several, which add up again. That keeps the search linear.
 const most_timings = 64
@@ -106,6 +116,8 @@ fn measure(timings: [Timing]) -> Piece {
   is_exact = odd <= min(4, timings.size / 3)
   period = if is_exact { median } else { sums.mean() }
   Piece {
+    start: sums.start,
+    end: sums.end,
     period,
     error: max(sums.variance().sqrt(), least_spread * period) / F64(sums.count).sqrt(),
     time: time_paddled(timings, period),

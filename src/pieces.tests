@@ -18,7 +18,7 @@ fn outline(timings: [Timing]) -> List<(F64, F64)> {
 }
 
 fn piece(period: F64, time: F64, is_exact: Bool = false) -> Piece {
-  Piece { period, error: 0.2, time, is_exact, timings: 30, evidence: 50.0 }
+  Piece { start: 0, end: 0, period, error: 0.2, time, is_exact, timings: 30, evidence: 50.0 }
 }
 
 test "a piece ends at a change of rate, however small" {

@@ -50,6 +50,29 @@ pub fn Curve.repeat_near(self, guess: Int) -> Repeat? {
   Repeat { lag, period, fit, is_exact: false }
 }
 
+// Blurring a fast pattern away leaves less than this share of its notch. The figure was tuned on
+// made-up logs. A larger one would catch more echoes, but would also lose faint strokes.
+const echo_residue = 0.1
+
+// A fast pattern whose period isn't a whole number of slots matches best after several repeats,
+// where the rounding cancels. Returns whether the valley at `lag` is only such an echo, of a
+// pattern of at most `fast` slots. Blurring over one repeat flattens an echo, but not a stroke.
+pub fn Curve.is_echo(self, lag: Int, fast: Int) -> Bool {
+  require 3 * lag / 2 < @differences.size
+
+  notches = List.filled_by(min(fast, (lag + 1) / 2) + 1, at => @notch(at))
+  deepest = notches.max() else panic("there's a lag of 0")
+  width = notches.find_where(depth => depth > deepest / 4.0) else return false
+  blurred = blurred_over(@differences, width)
+  (blurred[lag / 2] - blurred[lag]) / F64(width * width) < echo_residue * deepest
+}
+
+// Returns how far the curve is below its neighbors. Nothing repeats in less than two slots.
+fn Curve.notch(self, lag: Int) -> F64 {
+  if lag < 2 { return 0.0 }
+  (@differences[lag - 1] + @differences[lag + 1]) / 2.0 - @differences[lag]
+}
+
 // Returns a weighted sum around each value, which evens out stray losses. The weights fall from
 // `width` to 1 on both sides. The last `width - 1` values don't get one.
 fn blurred_over(values: [F64], width: Int) -> List<F64> {

@@ -4,7 +4,7 @@ import parallel
 import ./bursts { Bursts }
 import ./packet_log { PacketLog }
 import ./pieces { Held, Piece }
-import ./repeats { count_differences, peak_offset }
+import ./repeats { Curve, count_differences, peak_offset, reach }
 import ./strokes
 
 // These are 240 and 15 strokes a minute, which is far outside what any crew paddles.
@@ -34,8 +34,7 @@ pub fn find(log: PacketLog, bursts: Bursts, interval: Duration) -> Rhythm? {
   overall = overall_period(log, bursts, interval)
   held = pieces.held_longest(find_pieces(log, interval, overall is not none))
   period = try choose(held, overall)
-  lag = period.round().to_int() else panic("a period is finite")
-  Rhythm { period, correlation: correlation(log, loss_of(log), lag) }
+  Rhythm { period, correlation: correlation(log, loss_of(log), nearest_lag(period)) }
 }
 
 // At several rates, the overall period may be a multiple or a blend of the strokes. So it's only
@@ -57,7 +56,9 @@ fn find_pieces(log: PacketLog, interval: Duration, has_rhythm: Bool) -> List<Pie
   var best = List<Piece>()
   for batch in batches {
     timings = strokes.time(log, interval, shortest, slowest_stroke / interval, batch)
-    found = pieces.find(timings).filter(piece => is_in_range(piece, interval))
+    found = pieces.find(timings)
+      .filter(piece => is_in_range(piece, interval))
+      .filter(piece => not is_interference(log, piece, interval))
     if pieces.are_clear(found) { return found }
     if pieces.evidence(found) > pieces.evidence(best) { best = found }
   }
@@ -72,6 +73,16 @@ fn is_in_range(piece: Piece, interval: Duration) -> Bool {
     and greatest * slot >= F64(fastest_stroke.micros())
     and least * slot <= F64(slowest_stroke.micros())
 }
+
+// Whether each of a piece's strokes is really several repeats of something too fast to be one.
+fn is_interference(log: PacketLog, piece: Piece, interval: Duration) -> Bool {
+  lag = nearest_lag(piece.period)
+  size = min(piece.end, log.size - reach(2 * lag)) - piece.start
+  if size <= 0 { return false }
+  Curve.measure(log, piece.start, size, 2 * lag).is_echo(lag, fastest_stroke / interval)
+}
+
+fn nearest_lag(period: F64) -> Int { period.round().to_int() else panic("a period is finite") }
 
 // Returns the period at which the whole log repeats, taking it to have one rate throughout.
 fn overall_period(log: PacketLog, bursts: Bursts, interval: Duration) -> F64? {
