@@ -59,6 +59,12 @@ fn main() -> u8 {
 
   claim if log_text.parse failed _ { result == 2 and io.with_stdout never called }
 
+  // Any other log gets its report, unless the output is lost. 100 packets leave something to learn
+  // from, whatever is withheld.
+  claim result == 0
+    or io.with_stdout failed _
+    or not (any log_text.parse(_) returned given { given.size >= 100 })
+
   options = cli.read<Options>("paddle") catch e { return cli.report(e) }
   text = io.reader_or_stdin(options.log?.path()).read_all() catch e {
     return io.report(bad_input, "paddle: {e}")
