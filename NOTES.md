@@ -3,9 +3,18 @@
 ## Open questions
 - Is rule 7 meant to cover ragged strokes and faint dips? It isn't always met there: README.md's
   table has a false rate in 2 of 2,000 practices whose strokes are up to 10% uneven, and in up to 12
-  of 2,000 whose dips lose 60% of their packets or fewer. Showing no rate whenever there's doubt
-  would make that rarer, but would also hide rates that are right. For now, the best estimate is
-  shown.
+  of 2,000 whose dips lose 60% of their packets or fewer. It's worse for slow, ragged pieces of just
+  30 seconds: 46 in 1,000 at 30 to 50 strokes a minute. Showing no rate whenever there's doubt would
+  make that rarer, but would also hide rates that are right. For now, the best estimate is shown.
+- Is rule 7 meant to cover regular interference? A 3ms burst every 102.4ms, with a reading every
+  20ms, loses a packet about 72 times a minute, and a long, quiet rest then shows that as the rate.
+  Ignoring dips of one packet would stop it, but would lose real strokes in coarse logs. For now,
+  they count.
+- Should a log that mixes the two spellings be refused? A spreadsheet's `1.0` and `0.0` are each
+  read as three packets, with no warning, which goes against the aim of rule 6. For now, the format
+  stands as it was settled.
+- Should a comment end at a rare line separator, such as U+2028? For now it runs on to the next LF
+  or CR, so any packets in between are skipped with no warning.
 
 ## Rules that must always hold
 1. The number of readings that a layout is said to save is exactly what a receiver would have
@@ -35,10 +44,14 @@
   and don't steer the search, since every layout is tried anyway.
 - A rhythm is reported if it's from 15 to 240 strokes a minute and stands out from chance, which
   takes up to about a dozen clean strokes. A piece outside that range counts for no rate, unless
-  it's uneven and within its margin of error of the range.
+  its stroke is within half a slot, or its margin of error, of the range.
 - Uneven pieces are at the same rate if they're within about 3% of each other, and the rate shown
-  is their mean over time. Clean pieces are at the same rate only if their strokes are equal.
+  is their mean over time. Clean pieces whose strokes are a whole number of slots are at the same
+  rate only if those are equal.
 - A pause of about one stroke counts as paddling, since it looks like a dip that lost nothing.
 - A model is reported only if two states explain the log clearly better than independent losses do.
-- The airtime limit has at most two decimal places, and is compared exactly, so groups of 3 need
+- A state's share of the time is the model's in the long run, if each state was left at least 30
+  times. Otherwise it's that state's share of the learning stretch.
+- A state's mean stay is the time spent in it, divided by the number of times that it was left.
+ at most two decimal places, and is compared exactly, so groups of 3 need
   33.34. Printed percentages are rounded to one place.

@@ -78,10 +78,10 @@ airtime is 1 / group.
 
 **The rhythm** is the stroke rate that was held for the most time in the learning stretch. Pieces at
 the same rate add up, and rests count for no rate. If the leading rates' times are within a fifth of
-each other, any of them may be shown. The rate is within 3% for uneven strokes, and exact for clean
-strokes of a whole number of slots. The correlation is the whole learning stretch's, at the whole
-number of slots nearest that stroke, so it's low, or even negative, if much of the time went on
-other rates.
+each other, any of them may be shown. The rate is usually within 3% for uneven strokes, and is exact
+for clean strokes of a whole number of slots. The correlation is the whole learning stretch's, at
+the whole number of slots nearest that stroke, so it's low, or even negative, if much of the time
+went on other rates.
 
 The rate is an estimate, with these limits:
 - **Short pieces.** Pieces of 30 seconds or more are what it's made for, and 15 seconds is usually
@@ -94,6 +94,12 @@ The rate is an estimate, with these limits:
 - **Coarse or faint logs.** A stroke needs about six slots, and a dip that loses most of its packets
   for a few of them. With less, or with a second dip or other bursts that rival the stroke's, the
   rate may be missed or wrong.
+- **Slow, ragged pieces** have too few strokes to average. With pieces of 30 seconds whose strokes
+  are up to 10% long or short, the rate is over 3% out in about 5% of practices at 30 to 50 strokes
+  a minute, and in 16% below that.
+- **Fast interference,** such as a Wi-Fi beacon, nearly always counts for no rate if each of its
+  bursts lasts two slots or more. Shorter bursts can drift in and out of step with the packets, and
+  pass for a stroke. Heavy interference can also skew the rate, or hide a faint one.
 
 In trials of 2,000 made-up practices of each kind, with pieces of 30 to 90 seconds at 40 to 110
 strokes a minute, these many didn't get a leading rate to within 3%:
@@ -106,6 +112,11 @@ strokes a minute, these many didn't get a leading rate to within 3%:
 | up to 5% long or short | 60%, 10% | 7 | 1 | 1 |
 | up to 5% long or short | 40%, 5% | 47 | 12 | 58 |
 | up to 5% long or short | 30%, 10% | 7 | 12 | 1,848 |
+
+**The model** is the best fit found from five starting guesses. Its states are usually the paddle in
+and out of the water, but they may be paddling and resting, or a working link and an outage, if that
+explains the log better. A state that the log enters for good has "never left" for its mean stay.
+The figures are rough if the stays last only a few slots.
 
 **Speed.** On four cores, with a reading every 2ms and a delay limit of 2s (5,236 layouts), two hours
 of paddling (3.6 million packets) take about 0.1 s and 13 MB. 100 million packets take 2 to 4 s and
@@ -129,7 +140,8 @@ of paddling (3.6 million packets) take about 0.1 s and 13 MB. 100 million packet
   Two logs of the same length that differ only in the withheld stretch get the same report, word for
   word, up to its last section. That section finds no rate and chooses no layout.
 - **The command.** A run that gives a report prints just the one for all of the input that it read,
-  with the limits and the withheld share that its options hold.
+  with the limits and the withheld share that its options hold. Once a log of 100 packets or more
+  has been read, it's never refused.
 
 The proofs of the counts, the limits, the choice and the order stop at the numbers that the report
 is given, and don't cover how it words them. Reading the symbols is proved to finish without a
