@@ -53,5 +53,5 @@
 - A state's share of the time is the model's in the long run, if each state was left at least 30
   times. Otherwise it's that state's share of the learning stretch.
 - A state's mean stay is the time spent in it, divided by the number of times that it was left.
- at most two decimal places, and is compared exactly, so groups of 3 need
+- The airtime limit has at most two decimal places, and is compared exactly, so groups of 3 need
   33.34. Printed percentages are rounded to one place.
