@@ -1,15 +1,6 @@
 # Notes
 
 ## Open questions
-- Is rule 7 meant to cover ragged strokes and faint dips? It isn't always met there: README.md's
-  table has a false rate in 2 of 2,000 practices whose strokes are up to 10% uneven, and in up to 12
-  of 2,000 whose dips lose 60% of their packets or fewer. It's worse for slow, ragged pieces of just
-  30 seconds: 46 in 1,000 at 30 to 50 strokes a minute. Showing no rate whenever there's doubt would
-  make that rarer, but would also hide rates that are right. For now, the best estimate is shown.
-- Is rule 7 meant to cover regular interference? A 3ms burst every 102.4ms, with a reading every
-  20ms, loses a packet about 72 times a minute, and a long, quiet rest then shows that as the rate.
-  Ignoring dips of one packet would stop it, but would lose real strokes in coarse logs. For now,
-  they count.
 - Should a log that mixes the two spellings be refused? A spreadsheet's `1.0` and `0.0` are each
   read as three packets, with no warning, which goes against the aim of rule 6. For now, the format
   stands as it was settled.
@@ -24,7 +15,8 @@
 4. No layout that was tried, and that meets both limits, saves more than the recommended one.
 5. Nothing in the withheld stretch changes which layout is recommended.
 6. A log that can't be understood is refused, and never read as some other log.
-7. When we paddle steady pieces of 30 seconds or more, the rate shown is one that we paddled.
+7. When we paddle steady pieces of 30 seconds or more, the rate shown is one that we paddled,
+   within the limits that README.md gives.
 8. Nothing in the withheld stretch changes the rate shown.
 
 ## Other rules
@@ -48,6 +40,10 @@
 - Uneven pieces are at the same rate if they're within about 3% of each other, and the rate shown
   is their mean over time. Clean pieces whose strokes are a whole number of slots are at the same
   rate only if those are equal.
+- The best estimate of the rate is shown even when it's doubtful, since hiding it would hide right
+  rates too. The owner has settled this.
+- A dip of one packet counts, though regular interference can then pass for a stroke, since ignoring
+  it would lose real strokes in coarse logs. The owner has settled this.
 - A pause of about one stroke counts as paddling, since it looks like a dip that lost nothing.
 - A model is reported only if two states explain the log clearly better than independent losses do.
 - A state's share of the time is the model's in the long run, if each state was left at least 30
