@@ -10,13 +10,15 @@ import ./packet_log { PacketLog }
 
 part proofs/log_text
 
-// Both count from 1.
-pub data UnknownSymbol { line: Int, column: Int }
+pub table Problem | message: LogLine {
+  unknown_symbol  | "expected 1 or . for a received packet, or 0 or x for a lost one"
+}
 
-UnknownSymbol is Shown {
-  fn text(self) -> LogLine {
-    "line {@line}, column {@column}: expected 1 or . for a received packet, or 0 or x for a lost one"
-  }
+// The line and the column count from 1.
+pub data Damage { line: Int, column: Int, problem: Problem }
+
+Damage is Shown {
+  fn text(self) -> LogLine { "line {@line}, column {@column}: {@problem.message}" }
 }
 
 const byte_order_mark = "\u{feff}"
@@ -82,7 +84,7 @@ pub fn parse(file: [u8]) -> PacketLog {
       proof comment_is_skipped(text, at, end_of_comment(text, at))
       at = end_of_comment(text, at)
     } else {
-      fail unknown_symbol_after(text[..at])
+      fail damage_after(text[..at], :unknown_symbol)
     }
   }
 
@@ -98,7 +100,7 @@ fn end_of_comment(text: [u8], start: Int) -> Int {
 }
 
 // A line ends with LF, CR LF or a lone CR.
-fn unknown_symbol_after(before: [u8]) -> UnknownSymbol {
+fn damage_after(before: [u8], problem: Problem) -> Damage {
   var line = 1, line_start = 0
   for at, byte in before {
     if not line_breaks.has(byte) { continue }
@@ -106,5 +108,5 @@ fn unknown_symbol_after(before: [u8]) -> UnknownSymbol {
     line_start = at + 1
   }
 
-  UnknownSymbol { line, column: before.size - line_start + 1 }
+  Damage { line, column: before.size - line_start + 1, problem }
 }

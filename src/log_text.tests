@@ -11,19 +11,19 @@ test "a byte order mark is skipped, and a lone CR ends a comment" {
 }
 
 test "anything else is refused, with its place" {
-  expect parse("2") fails UnknownSymbol { line: 1, column: 1 }
-  expect parse("11\n# ?\n1 1,0") fails UnknownSymbol { line: 3, column: 4 }
+  expect parse("2") fails Damage { line: 1, column: 1, problem: :unknown_symbol }
+  expect parse("11\n# ?\n1 1,0") fails Damage { line: 3, column: 4, problem: :unknown_symbol }
 }
 
 test "the place is the same with any kind of line break" {
   text = ["11", "# ?", "", "1 1,0"].join(each("\n", "\r\n", "\r"))
-  expect parse(text) fails UnknownSymbol { line: 4, column: 4 }
+  expect parse(text) fails Damage { line: 4, column: 4, problem: :unknown_symbol }
 }
 
 test "no other byte is taken for a packet or a blank" {
   byte = u8(each(0..256))
   if not "10.xX# \t\r\n".bytes.has(byte) {
-    expect parse(['1', byte, '1']) fails UnknownSymbol { line: 1, column: 2 }
+    expect parse(['1', byte, '1']) fails Damage { line: 1, column: 2, problem: :unknown_symbol }
   }
 }
 
