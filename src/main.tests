@@ -2,7 +2,7 @@
 import random
 import server/scenarios { CommandResult, run_command }
 import ./plain_radio { transmit }
-import ./samples { Recipe, text_of }
+import ./samples { Recipe, text_of, unpack }
 
 const usual = "--interval 10ms --max-delay 120ms --max-airtime 34"
 
@@ -34,6 +34,20 @@ test "a log that's missing, empty or damaged is refused" with scenarios {
     expect run_command(usual, input: "11\n1?") == refusal(
       "line 2, column 2: expected 1 or . for a received packet, or 0 or x for a lost one"
     )
+  })
+}
+
+const mixed = "mixed spellings: use only 1 and 0, or only . and x"
+
+test "a log is refused at its first packet in the other spelling" with scenarios {
+  (input, place) = each(
+    ("1.0\n1.0\n0.0\n1.0\n1.0\n1.0\n0.0\n1.0\n", "line 1, column 2"),
+    ("# status bytes\r\n  0x01 0x01 0x00 0x01\r\n", "line 2, column 4"),
+    ("..x...X.\r....x...\r...1\r", "line 3, column 4"),
+    ("1101\n11x1\n11?1\n", "line 2, column 3"),
+  )
+  with_tool(() => {
+    expect run_command(usual, input: input) == refusal("{place}: {mixed}")
   })
 }
 
@@ -225,6 +239,14 @@ test "the example in the README" with scenarios {
           The layout saves 255 of 330 lost readings (77.3%), which leaves 5.0% missing.
 
         """
+  })
+}
+
+test "a spreadsheet's export of that example is refused" with scenarios {
+  cells = unpack(log_text.parse(practice)).map(arrived => if arrived { "1.0" } else { "0.0" })
+  with_tool(() => {
+    expect run_command("--interval 20ms --max-delay 1s --max-airtime 25", input: cells.join("\n"))
+      == refusal("line 1, column 2: {mixed}")
   })
 }
 
