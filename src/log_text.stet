@@ -21,6 +21,8 @@ Damage is Shown {
   fn text(self) -> LogLine { "line {@line}, column {@column}: {@problem.message}" }
 }
 
+type Spelling = digits | marks
+
 const byte_order_mark = "\u{feff}"
 const packet_symbols = ascii_set("1.0xX")
 const blanks = ascii_set(" \t\r\n")
@@ -35,9 +37,22 @@ spec fn is_comment(text: [u8], at: Int) -> Bool {
   text[at] == '#' or is_comment(text, at - 1)
 }
 
+spec fn spelling_at(text: [u8], at: Int) -> Spelling? {
+  if is_comment(text, at) { return none }
+  match text.get(at) {
+    some('1' | '0') => :digits
+    some('.' | 'x' | 'X') => :marks
+    else => none
+  }
+}
+
+// A packet is only understood if it's spelled like every packet before it.
 spec fn is_understood(text: [u8], at: Int) -> Bool {
-  is_comment(text, at)
-    or text.get(at) is some('1' | '.' | '0' | 'x' | 'X' | ' ' | '\t' | '\r' | '\n')
+  if spelling_at(text, at) is some(spelling) {
+    every earlier in 0..at { (spelling_at(text, earlier) else spelling) == spelling }
+  } else {
+    is_comment(text, at) or text.get(at) is some(' ' | '\t' | '\r' | '\n')
+  }
 }
 
 // The packets in the bytes before `end`, with true for each that arrived.
