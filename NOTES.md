@@ -1,9 +1,6 @@
 # Notes
 
 ## Open questions
-- Should a log that mixes the two spellings be refused? A spreadsheet's `1.0` and `0.0` are each
-  read as three packets, with no warning, which goes against the aim of rule 6. For now, the format
-  stands as it was settled.
 - Should a comment end at a rare line separator, such as U+2028? For now it runs on to the next LF
   or CR, so any packets in between are skipped with no warning.
 
@@ -18,6 +15,7 @@
 7. When we paddle steady pieces of 30 seconds or more, the rate shown is one that we paddled,
    within the limits that README.md gives.
 8. Nothing in the withheld stretch changes the rate shown.
+9. The same packets get the same report, in either spelling.
 
 ## Other rules
 - The sensor sends one reading in every slot. A parity packet is an extra packet in a slot, and

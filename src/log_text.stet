@@ -4,7 +4,7 @@
 //   0, x or X     it was lost
 //   #             the rest of the line is a comment
 //
-// Spaces, tabs and line breaks mean nothing.
+// A log's packets are either all digits or all marks. Spaces, tabs and line breaks mean nothing.
 import ./masks { is_set }
 import ./packet_log { PacketLog }
 
@@ -12,6 +12,7 @@ part proofs/log_text
 
 pub table Problem | message: LogLine {
   unknown_symbol  | "expected 1 or . for a received packet, or 0 or x for a lost one"
+  mixed_spellings | "mixed spellings: use only 1 and 0, or only . and x"
 }
 
 // The line and the column count from 1.
@@ -81,13 +82,27 @@ pub fn parse(file: [u8]) -> PacketLog {
 
   text = file.strip_prefix(byte_order_mark) else file
   var words = List<u64>(), word = u64(0), size: Size = 0, at = 0
+  var first_spelling = Spelling.digits
+  spec var first = 0
   prove text == body
   while at < text.size {
     invariant 0 <= at <= text.size and is_outside_comment(text, at)
     invariant size == packets(text, at).size and holds(words, word, packets(text, at))
+    invariant size == 0 or (0 <= first < at and spelling_at(text, first) == first_spelling)
+    invariant every earlier in 0..at {
+      spelling_at(text, earlier) is none
+        or (size > 0 and spelling_at(text, earlier) == first_spelling)
+    }
 
     symbol = text[at]
     if packet_symbols.has(symbol) {
+      spelling: Spelling = if symbol.is_digit() { :digits } else { :marks }
+      if size == 0 {
+        first_spelling = spelling
+        spec first = at
+      }
+
+      if spelling != first_spelling { fail damage_after(text[..at], :mixed_spellings) }
       proof packet_is_added(words, word, packets(text, at), symbol is '1' | '.')
       word |= u64(Int((symbol == '1') | (symbol == '.'))) << (size % 64)
       size += 1

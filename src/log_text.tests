@@ -1,9 +1,22 @@
 import ./samples { Recipe, text_of, unpack }
 
-test "both spellings are read, and blanks and comments aren't packets" {
-  log = parse("# seat 10, ångström\r\n1 0\t.x # 1111\nX1#")
+test "either spelling is read, and blanks and comments aren't packets" {
+  log = parse(
+    each("# max. ångström\r\n1 0\t10 # 11.x\n01#", "# seat 10, ångström\r\n. x\t.x # 1111\nX.#")
+  )
   expect unpack(log) == [true, false, true, false, false, true]
   expect log.lost_count() == 3
+}
+
+test "the first packet settles the spelling, however long the log is" {
+  (digit, mark) = (each("1", "0"), each(".", "x", "X"))
+  (first, other) = each((digit, mark), (mark, digit))
+  count = each(1, 63, 64, 65, 128)
+  expect parse(first.repeat(count) + other) fails Damage {
+    line: 1,
+    column: count + 1,
+    problem: :mixed_spellings,
+  }
 }
 
 test "a byte order mark is skipped, and a lone CR ends a comment" {

@@ -10,6 +10,7 @@ import ./report
 
 // Picks the parity layout that would have saved the most readings in a packet-loss log.
 // The log has 1 or . for each received packet, and 0 or x for each lost one.
+// It uses one spelling throughout: either 1 and 0, or . and x (or X).
 data Options {
   log: cli.FileOrDash?,  // the log, or standard input if there's none
   interval: Interval,    // the time between readings, such as 10ms

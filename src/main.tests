@@ -51,6 +51,48 @@ test "a log is refused at its first packet in the other spelling" with scenarios
   })
 }
 
+test "the same packets get the same report, whatever their spelling and comments" with scenarios {
+  input = each(
+    "# Åsa, 龍舟, box 2… x.x\n1011 1101\n1111 0111 # max. rate\n",
+    "# firmware 1.0\n.x.. ..X.\n.... x... # 10 strokes\n",
+  )
+  expected = """
+    Learning from the first 12 packets (240ms), with 2 lost (16.7%).
+
+    Bursts
+      2 bursts, in slots: mean 1.0, median 1, 95th percentile 1, longest 1
+      1  2  ##############################
+
+    Rhythm
+      None found, in strokes of 250ms to 4s.
+
+    Good and bad states
+      None found: two states explain the log no better than one does.
+
+    Layouts
+      Tried 4 layouts within 80ms of delay and 50% extra airtime.
+      group  spacing  delay  airtime  saved  of lost
+          4        1   80ms    25.0%      2   100.0%
+          3        1   60ms    33.3%      2   100.0%
+          2        1   40ms    50.0%      2   100.0%
+          2        2   80ms    50.0%      2   100.0%
+
+    Recommendation
+      Groups of 4 readings, spaced 1 slot apart, with one parity packet each.
+      That takes 25.0% extra airtime, and a saved reading is at most 80ms late.
+      The layout saves 2 of 2 lost readings (100.0%), which leaves 0.0% missing.
+
+    Withheld stretch
+      The last 4 packets (80ms), with 1 lost (25.0%).
+      The layout saves 0 of 1 lost reading (0.0%), which leaves 25.0% missing.
+
+    """
+  with_tool(() => {
+    expect run_command("--interval 20ms --max-delay 80ms --max-airtime 50", input: input)
+      == CommandResult { exit_code: 0, stdout: expected }
+  })
+}
+
 // With 3 by 3, a group and its parity meet each dip just once. With 5 by 2, only the odd slots do.
 test "the best layouts are listed, and the first is recommended and tested" with scenarios {
   with_tool(() => {
