@@ -51,6 +51,17 @@ test "a log is refused at its first packet in the other spelling" with scenarios
   })
 }
 
+test "a comment that ends with an unusual line break is refused" with scenarios {
+  (input, place) = each(
+    ("..x.....\n# turn\u{2028}xxxx..x.\n", "line 2, column 7"),
+    ("11011111\n11011111 # rest\u{85} 0000\n1.1\n", "line 2, column 16"),
+  )
+  with_tool(() => {
+    expect run_command(usual, input: input)
+      == refusal("{place}: unusual line break: end each line with LF, CR LF or CR")
+  })
+}
+
 test "the same packets get the same report, whatever their spelling and comments" with scenarios {
   input = each(
     "# Åsa, 龍舟, box 2… x.x\n1011 1101\n1111 0111 # max. rate\n",
