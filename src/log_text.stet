@@ -33,8 +33,19 @@ spec fn without_mark(file: [u8]) -> [u8] {
   if file.starts_with([0xef, 0xbb, 0xbf]) { file[3..] } else { file }
 }
 
+// These are all of Unicode's line breaks. No comment runs past one, though only LF and CR are
+// understood.
+spec fn is_line_break(text: [u8], at: Int) -> Bool {
+  match text.get(at) {
+    some('\n' | 0x0b | 0x0c | '\r') => true
+    some(0xc2) => text.get(at + 1) is some(0x85)
+    some(0xe2) => text.get(at + 1) is some(0x80) and text.get(at + 2) is some(0xa8 | 0xa9)
+    else => false
+  }
+}
+
 spec fn is_comment(text: [u8], at: Int) -> Bool {
-  if not 0 <= at < text.size or text[at] is '\r' | '\n' { return false }
+  if not 0 <= at < text.size or is_line_break(text, at) { return false }
   text[at] == '#' or is_comment(text, at - 1)
 }
 
