@@ -1,8 +1,7 @@
 # Notes
 
 ## Open questions
-- Should a comment end at a rare line separator, such as U+2028? For now it runs on to the next LF
-  or CR, so any packets in between are skipped with no warning.
+None.
 
 ## Rules that must always hold
 1. The number of readings that a layout is said to save is exactly what a receiver would have

@@ -66,6 +66,8 @@ its line. A line ends with LF, CR LF or CR. A byte order mark at the start is sk
 - A log uses one spelling throughout: either `1` and `0`, or `.`, `x` and `X`. Its first packet
   settles which, and comments don't count. It's refused at the first packet in the other spelling,
   so have a spreadsheet export `1` and `0`, and not `1.0` and `0.0`.
+- A vertical tab, a form feed, or U+0085, U+2028 or U+2029 in UTF-8, is refused as an unusual line
+  break, even in a comment. A comment may hold anything else, including bytes that aren't UTF-8.
 
 **A layout** has a group size and a spacing. A group's readings are `spacing` slots apart, and its
 parity packet, their XOR, goes out as an extra packet `spacing` slots after the last of them. With
@@ -127,8 +129,9 @@ of paddling (3.6 million packets) take about 0.1 s and 13 MB. 100 million packet
 
 ## What's proved
 
-- **The log.** A log with anything but the symbols, blanks and comments above, or with packets in
-  both spellings, is refused, with exit code 2 and no report. Any other is read packet for packet.
+- **The log.** A log with anything but the symbols, blanks and comments above, with packets in both
+  spellings, or with an unusual line break anywhere, is refused, with exit code 2 and no report. Any
+  other is read packet for packet.
 - **The counts.** Each layout's count, and the withheld stretch's, is exactly the number of lost
   readings whose parity packet arrived, along with all the other readings in their group. So a lost
   parity packet saves nothing. The count of lost packets is exact too.

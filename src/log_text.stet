@@ -10,9 +10,10 @@ import ./packet_log { PacketLog }
 
 part proofs/log_text
 
-pub table Problem | message: LogLine {
-  unknown_symbol  | "expected 1 or . for a received packet, or 0 or x for a lost one"
-  mixed_spellings | "mixed spellings: use only 1 and 0, or only . and x"
+pub table Problem    | message: LogLine {
+  unknown_symbol     | "expected 1 or . for a received packet, or 0 or x for a lost one"
+  mixed_spellings    | "mixed spellings: use only 1 and 0, or only . and x"
+  unusual_line_break | "unusual line break: end each line with LF, CR LF or CR"
 }
 
 // The line and the column count from 1.
@@ -42,6 +43,10 @@ spec fn is_line_break(text: [u8], at: Int) -> Bool {
     some(0xe2) => text.get(at + 1) is some(0x80) and text.get(at + 2) is some(0xa8 | 0xa9)
     else => false
   }
+}
+
+spec fn is_unusual_line_break(text: [u8], at: Int) -> Bool {
+  is_line_break(text, at) and text.get(at) is not some('\n' | '\r')
 }
 
 spec fn is_comment(text: [u8], at: Int) -> Bool {
@@ -92,12 +97,15 @@ pub fn parse(file: [u8]) -> PacketLog {
   }
 
   text = file.strip_prefix(byte_order_mark) else file
+
+  // Reading stops here, even in a comment. It's refused last, so that earlier damage is named.
+  end = find_unusual_line_break_or_end(text)
   var words = List<u64>(), word = u64(0), size: Size = 0, at = 0
   var first_spelling = Spelling.digits
   spec var first = 0
   prove text == body
-  while at < text.size {
-    invariant 0 <= at <= text.size and is_outside_comment(text, at)
+  while at < end {
+    invariant 0 <= at <= end and is_outside_comment(text, at)
     invariant size == packets(text, at).size and holds(words, word, packets(text, at))
     invariant size == 0 or (0 <= first < at and spelling_at(text, first) == first_spelling)
     invariant every earlier in 0..at {
@@ -122,13 +130,14 @@ pub fn parse(file: [u8]) -> PacketLog {
     } else if blanks.has(symbol) {
       at += 1
     } else if symbol == '#' {
-      proof comment_is_skipped(text, at, end_of_comment(text, at))
-      at = end_of_comment(text, at)
+      proof comment_is_skipped(text, at, end_of_comment(text[..end], at))
+      at = end_of_comment(text[..end], at)
     } else {
       fail damage_after(text[..at], :unknown_symbol)
     }
   }
 
+  if end < text.size { fail damage_after(text[..end], :unusual_line_break) }
   words.push(word)
   PacketLog.of_words(words, size)
 }
@@ -138,6 +147,34 @@ const line_breaks = ascii_set("\r\n")
 // A lone CR ends a comment too, or a file with those line breaks would quietly lose its packets.
 fn end_of_comment(text: [u8], start: Int) -> Int {
   start + text[start..].find_in_or_end(line_breaks)
+}
+
+simd fn find_unusual_line_break_or_end(text: [u8]) -> Int {
+  claim never panics
+  claim terminates
+  claim 0 <= result <= text.size and (result == text.size or is_unusual_line_break(text, result))
+  claim every at in 0..result { not is_unusual_line_break(text, at) }
+
+  // The last two bytes have a loop of their own, so that the first loop can be vectorized.
+  tail = max(text.size - 2, 0)
+  for at in 0..tail {
+    if starts_unusual_line_break(text[at], text[at + 1], text[at + 2]) { return at }
+  }
+
+  for at in tail..text.size {
+    if starts_unusual_line_break(text[at], text.get(at + 1), none) { return at }
+  }
+
+  text.size
+}
+
+inline fn starts_unusual_line_break(first: u8, second: u8?, third: u8?) -> Bool {
+  match (first, second, third) {
+    (0x0b | 0x0c, _, _) => true                    // a vertical tab or a form feed
+    (0xc2, some(0x85), _) => true                  // U+0085
+    (0xe2, some(0x80), some(0xa8 | 0xa9)) => true  // U+2028 or U+2029
+    else => false
+  }
 }
 
 // A line ends with LF, CR LF or a lone CR.

@@ -36,8 +36,23 @@ test "the place is the same with any kind of line break" {
 test "no other byte is taken for a packet or a blank" {
   byte = u8(each(0..256))
   if not "10.xX# \t\r\n".bytes.has(byte) {
-    expect parse(['1', byte, '1']) fails Damage { line: 1, column: 2, problem: :unknown_symbol }
+    problem: Problem = if byte is 0x0b | 0x0c { :unusual_line_break } else { :unknown_symbol }
+    expect parse(['1', byte, '1']) fails Damage { line: 1, column: 2, problem }
   }
+}
+
+test "an unusual line break is refused at its first byte, wherever it stands" {
+  before = each("", "10", "10 # Å…") + " ".repeat(each(0..70))
+  text = before + each("\u{b}", "\u{c}", "\u{85}", "\u{2028}", "\u{2029}") + each("", "1", "\n?.")
+  expect parse(text) fails Damage { line: 1, column: before.size + 1, problem: :unusual_line_break }
+}
+
+test "a comment may hold any other bytes, even part of an unusual line break" {
+  starts: List<List<u8>> = [[], [0xc2], [0xe2], [0x80], [0xe2, 0x80], [0xe2, 0x81], [0xe3, 0x80]]
+  (start, byte) = (each(starts), u8(each(0..256)))
+  comment = start + [byte]
+  if byte is 0x0a..=0x0d or comment.utf8() is some("\u{85}" | "\u{2028}" | "\u{2029}") { return }
+  expect unpack(parse(concat(["1#", comment, "\n0#", comment]))) == [true, false]
 }
 
 test "a log reads back as it was written, in lines of any width" (recipe: Recipe, width: u8) {

@@ -32,7 +32,7 @@ proof fn packet_is_added(words: [u64], word: u64, slots: [Bool], arrived: Bool) 
 
 proof fn comment_is_skipped(text: [u8], start: Int, end: Int) {
   require 0 <= start < end <= text.size, text[start] == '#'
-  require every at in start..end { text[at] is not '\r' | '\n' }
+  require every at in start..end { not is_line_break(text, at) }
   decreases end
   claim every at in start..end { is_comment(text, at) }
   claim packets(text, end) == packets(text, start)
