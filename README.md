@@ -68,6 +68,7 @@ its line. A line ends with LF, CR LF or CR. A byte order mark at the start is sk
   so have a spreadsheet export `1` and `0`, and not `1.0` and `0.0`.
 - A vertical tab, a form feed, or U+0085, U+2028 or U+2029 in UTF-8, is refused as an unusual line
   break, even in a comment. A comment may hold anything else, including bytes that aren't UTF-8.
+- A refusal gives the line and column of the earliest damage. Columns count bytes.
 
 **A layout** has a group size and a spacing. A group's readings are `spacing` slots apart, and its
 parity packet, their XOR, goes out as an extra packet `spacing` slots after the last of them. With
@@ -131,7 +132,8 @@ of paddling (3.6 million packets) take about 0.1 s and 13 MB. 100 million packet
 
 - **The log.** A log with anything but the symbols, blanks and comments above, with packets in both
   spellings, or with an unusual line break anywhere, is refused, with exit code 2 and no report. Any
-  other is read packet for packet.
+  other is read packet for packet. A refusal is for the earliest damaged byte, and has the right
+  reason.
 - **The counts.** Each layout's count, and the withheld stretch's, is exactly the number of lost
   readings whose parity packet arrived, along with all the other readings in their group. So a lost
   parity packet saves nothing. The count of lost packets is exact too.
@@ -169,4 +171,5 @@ log's format from src/log_text.stet. `stet prove --list-claims` lists them.
   are known, including generated practices with several rates and rests. So it isn't proved that the
   rate shown was paddled, and the table above has cases where it wasn't. No log from a real boat has
   been tried.
-- Reading the options, opening the right file, and the line and column given for a damaged log.
+- Reading the options, opening the right file, wording a refusal, and working out the damaged byte's
+  line and column.

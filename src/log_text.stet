@@ -72,6 +72,12 @@ spec fn is_understood(text: [u8], at: Int) -> Bool {
   }
 }
 
+// What's wrong with a byte that isn't understood.
+spec fn problem_at(text: [u8], at: Int) -> Problem {
+  if is_unusual_line_break(text, at) { return :unusual_line_break }
+  if spelling_at(text, at) is none { :unknown_symbol } else { :mixed_spellings }
+}
+
 // The packets in the bytes before `end`, with true for each that arrived.
 spec fn packets(text: [u8], end: Int) -> [Bool] {
   if not 0 < end <= text.size { return [] }
@@ -94,6 +100,20 @@ pub fn parse(file: [u8]) -> PacketLog {
   claim if succeeds {
     result.size == packets(body, body.size).size
       and every slot, arrived in packets(body, body.size) { result.arrived(slot) == arrived }
+  }
+
+  // A refusal is for the first byte that can't be understood, and says what's wrong with it.
+  claim if fails refusal {
+    any damage_after(_, problem) returned damage { refusal == damage and damage.problem == problem }
+  }
+
+  claim before damage_after(earlier, problem) {
+    at = earlier.size
+    at < body.size
+      and earlier == body[..at]
+      and (every good in 0..at { is_understood(body, good) })
+      and not is_understood(body, at)
+      and problem == problem_at(body, at)
   }
 
   text = file.strip_prefix(byte_order_mark) else file

@@ -55,6 +55,18 @@ test "a comment may hold any other bytes, even part of an unusual line break" {
   expect unpack(parse(concat(["1#", comment, "\n0#", comment]))) == [true, false]
 }
 
+test "of several kinds of damage, the earliest is named" {
+  damages = [
+    ("?", Problem.unknown_symbol),
+    ("x", Problem.mixed_spellings),
+    ("\u{2029}", Problem.unusual_line_break),
+  ]
+  (first, problem) = each(damages)
+  later = each(" ", " # ", "\n") + each(damages).0
+  text = ["\u{feff}10", "# x", "1 {first}{later}"].join(each("\n", "\r\n", "\r"))
+  expect parse(text) fails Damage { line: 3, column: 3, problem }
+}
+
 test "a log reads back as it was written, in lines of any width" (recipe: Recipe, width: u8) {
   slots = recipe.slots()
   log = parse(slots.chunks(Int(width) + 1).map(line => text_of(line)).join("\n"))
