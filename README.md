@@ -134,6 +134,8 @@ of paddling (3.6 million packets) take about 0.1 s and 13 MB. 100 million packet
   spellings, or with an unusual line break anywhere, is refused, with exit code 2 and no report. Any
   other is read packet for packet. A refusal is for the earliest damaged byte, and has the right
   reason.
+- **The spelling.** Two readable logs with the same packets are identical once they've been read, so
+  their spelling can't change the report.
 - **The counts.** Each layout's count, and the withheld stretch's, is exactly the number of lost
   readings whose parity packet arrived, along with all the other readings in their group. So a lost
   parity packet saves nothing. The count of lost packets is exact too.

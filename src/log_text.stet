@@ -162,6 +162,17 @@ pub fn parse(file: [u8]) -> PacketLog {
   PacketLog.of_words(words, size)
 }
 
+// The same packets give the very same log, whatever their spelling, blanks and comments.
+pub proof fn spelling_leaves_no_trace(a: [u8], b: [u8]) {
+  require packets(without_mark(a), without_mark(a).size)
+    == packets(without_mark(b), without_mark(b).size)
+  claim if parse(a) returns log_a and parse(b) returns log_b { identical(log_a, log_b) }
+
+  if parse(a) returns log_a and parse(b) returns log_b {
+    packet_log.same_slots_are_identical(log_a, log_b)
+  }
+}
+
 const line_breaks = ascii_set("\r\n")
 
 // A lone CR ends a comment too, or a file with those line breaks would quietly lose its packets.

@@ -73,3 +73,9 @@ test "a log reads back as it was written, in lines of any width" (recipe: Recipe
   expect unpack(log) == slots
   expect log.lost_count() == slots.count(arrived => not arrived)
 }
+
+test "digits and marks give the same log" (recipe: Recipe) {
+  marks = text_of(recipe.slots())
+  expect parse(marks.replace(".", "1").replace("x", "0")) == parse(marks)
+  expect parse(marks.replace("xx", "xX")) == parse(marks)
+}

@@ -76,6 +76,16 @@ pub proof fn later_slots_leave_no_trace(a: PacketLog, b: PacketLog, end: Size) {
   same_low_bits(a.words[last], b.words[last], end % 64)
 }
 
+pub proof fn same_slots_are_identical(a: PacketLog, b: PacketLog) {
+  require a.size == b.size, every slot in 0..a.size { a.arrived(slot) == b.arrived(slot) }
+  claim identical(a, b)
+
+  last = a.size / 64
+  prove every i in 0..last { a.words[i] == b.words[i] } by { same_bits(a.words[i], b.words[i]) }
+
+  same_low_bits(a.words[last], b.words[last], a.size % 64)
+}
+
 proof fn same_bits(a: u64, b: u64) {
   require every k in 0..64 { has_bit(a, k) == has_bit(b, k) }
   claim a == b by bits

@@ -62,6 +62,9 @@ assert f"saves {saved(withheld, group, spacing)} of {withheld.count('x')} lost" 
 # All that's printed before the test is the same, whatever the withheld stretch holds.
 assert plan(learning + "x." * (len(withheld) // 2)).split("Withheld stretch")[0] == choice
 
+# So is the whole report, in the other spelling.
+assert plan(log.translate(str.maketrans(".x", "10"))) == report
+
 # A ladder of rates, in pieces of a minute with rests between them. There are twice as many at 60.
 pieces = [paddling(seed, 30_000, stroke) for seed, stroke in enumerate([400, 500, 600, 500, 300])]
 ladder = "".join(piece + "." * 6_000 for piece in pieces) * 20
