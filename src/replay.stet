@@ -51,7 +51,6 @@ pub fn saved_by_group(
     spec tile = Tile { log, spacing, start: tile_start, end }
     intact.fill(u64.max_value())
     one_lost.fill(0)
-    proof nothing_is_lost_at_first(tile, intact, one_lost)
     for readings_so_far in 0..=largest {
       // The masks say which groups have lost none of their readings so far, and which just one.
       invariant tile.has_masks(readings_so_far, intact, one_lost)

@@ -48,13 +48,6 @@ spec fn stepped(arrived: u64, intact: u64, one_lost: u64) -> (u64, u64, u64) {
   (intact & arrived, (one_lost & arrived) | (intact & ~arrived), one_lost & arrived)
 }
 
-proof fn nothing_is_lost_at_first(tile: Tile, intact: [u64], one_lost: [u64]) {
-  require tile.end <= tile.start + 64 * intact.size
-  require every word in intact { word == u64.max_value() }
-  require every word in one_lost { word == 0 }
-  claim tile.has_masks(0, intact, one_lost)
-}
-
 // The 64 slots from `slot + 64 * at`.
 spec fn slots_from(log: PacketLog, slot: Int, at: Int) -> u64 {
   require slot >= 0, 0 <= at < log.words.size - slot / 64 - 1
