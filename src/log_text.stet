@@ -4,7 +4,8 @@
 //   0, x or X     it was lost
 //   #             the rest of the line is a comment
 //
-// A log's packets are either all digits or all marks. Spaces, tabs and line breaks mean nothing.
+// A log's packets are either all digits or all marks. Spaces, tabs, LF and CR mean nothing, and any
+// other line break is refused, even in a comment.
 import ./masks { is_set }
 import ./packet_log { PacketLog }
 
