@@ -15,6 +15,10 @@ None.
    within the limits that README.md gives.
 8. Nothing in the withheld stretch changes the rate shown.
 9. The same packets get the same report, in either spelling.
+10. What a layout is said to save for the boat is exactly the sum of what each paddle's receiver
+    would have rebuilt, and no layout within the limits has a larger sum than the recommended one.
+11. The order of the logs changes nothing in a report but the order of the logs' rows.
+12. Nothing in any log's withheld stretch changes the report before its last section.
 
 ## Other rules
 - The sensor sends one reading in every slot. A parity packet is an extra packet in a slot, and
@@ -48,3 +52,6 @@ None.
 - A state's mean stay is the time spent in it, divided by the number of times that it was left.
 - The airtime limit has at most two decimal places, and is compared exactly, so groups of 3 need
   33.34. Printed percentages are rounded to one place.
+- In a log's name, the report shows `?` for all that could upset a terminal or a table. Besides the
+  control characters, that's U+2028, U+2029, each mark that changes the direction of text, and each
+  byte that isn't UTF-8.
