@@ -41,7 +41,11 @@ pub fn rank(log: PacketLog, limits: Limits) -> Ranking {
 
   smallest = limits.smallest_group() else return Ranking { trials: [] }
   longest = min(limits.max_delay_slots(), max(log.size - 1, 0))
-  var trials = try_all(log, smallest, longest)
+  Ranking.of_trials(try_all(log, smallest, longest))
+}
+
+pub fn Ranking.of_trials(take unsorted: List<Trial>) -> Ranking {
+  var trials = unsorted
   trials.sort_by(trial => (-trial.saved, -trial.layout.group, trial.layout.spacing))
   Ranking { trials }
 }
