@@ -11,6 +11,11 @@ import ./search { Ranking }
 
 const widest_bar = 30
 
+// The counts of one stretch, or of several together.
+data Totals { packets: Int, lost: Int }
+
+fn totals_of(log: PacketLog) -> Totals { Totals { packets: log.size, lost: log.lost_count() } }
+
 // Lists at most `top` layouts.
 pub fn write(plan: Plan, limits: Limits, top: Positive) -> Text {
   advice(plan.learning, plan.ranking, limits, top)
@@ -49,7 +54,7 @@ fn advice(learning: PacketLog, ranking: Ranking, limits: Limits, top: Positive) 
     + rhythm_section(rhythm.find(learning, bursts, limits.interval), limits.interval)
     + model_section(channel.fit(learning))
     + layouts_section(ranking, learning.lost_count(), limits, top)
-    + recommendation_section(ranking, learning, limits)
+    + section("Recommendation", recommendation(ranking, totals_of(learning), limits, "this log"))
 }
 
 fn bursts_section(bursts: Bursts) -> Text {
@@ -152,16 +157,15 @@ fn layouts_section(ranking: Ranking, lost: Int, limits: Limits, top: Positive) -
   section("Layouts", "{tried}\n{unicode.format_table(rows, [unicode.Align.right; 6])}")
 }
 
-fn recommendation_section(ranking: Ranking, log: PacketLog, limits: Limits) -> Text {
-  body = if ranking.recommended() is some(best) {
-    describe(best.layout, limits) + savings(best.saved, log)
+// `source` is what to call the log or the logs.
+fn recommendation(ranking: Ranking, totals: Totals, limits: Limits, source: Str) -> Text {
+  if ranking.recommended() is some(best) {
+    describe(best.layout, limits) + savings(best.saved, totals)
   } else if ranking.trials.is_empty() {
-    "No parity. No layout meets both limits and is short enough to replay on this log."
+    "No parity. No layout meets both limits and is short enough to replay on {source}."
   } else {
     "No parity. No layout within the limits would have saved a reading."
   }
-
-  section("Recommendation", body)
 }
 
 fn withheld_section(log: PacketLog, saved: Int?, limits: Limits) -> Text {
@@ -169,8 +173,11 @@ fn withheld_section(log: PacketLog, saved: Int?, limits: Limits) -> Text {
   claim never uses rhythm.find
   claim never uses search.rank
 
-  outcome = if saved is some(count) { savings(count, log) } else { "There's no layout to test." }
-  section("Withheld stretch", "The last {losses(log, limits)}\n{outcome}")
+  section("Withheld stretch", "The last {losses(log, limits)}\n{outcome(saved, totals_of(log))}")
+}
+
+fn outcome(saved: Int?, totals: Totals) -> Text {
+  if saved is some(count) { savings(count, totals) } else { "There's no layout to test." }
 }
 
 fn describe(layout: Layout, limits: Limits) -> Text {
@@ -188,11 +195,11 @@ fn losses(log: PacketLog, limits: Limits) -> Text {
     + "with {lost.with_commas()} lost ({percent(lost, log.size)})."
 }
 
-fn savings(saved: Int, log: PacketLog) -> Text {
-  lost = log.lost_count()
+fn savings(saved: Int, totals: Totals) -> Text {
+  Totals { packets, lost } = totals
   if lost == 0 { return "There's nothing to save." }
   "The layout saves {saved.with_commas()} of {counted(lost, "lost reading")} "
-    + "({percent(saved, lost)}), which leaves {percent(lost - saved, log.size)} missing."
+    + "({percent(saved, lost)}), which leaves {percent(lost - saved, packets)} missing."
 }
 
 fn delay(layout: Layout, limits: Limits) -> Duration { limits.interval * layout.delay_slots() }
