@@ -1,5 +1,7 @@
 // Words the results for the terminal.
 import unicode
+import ./boat_plan { BoatPlan, Stretch }
+import ./boat_search { Comparison }
 import ./bursts { Bursts }
 import ./channel { Model, State }
 import ./layout { Layout, Positive }
@@ -7,7 +9,9 @@ import ./limits { Limits }
 import ./packet_log { PacketLog }
 import ./plan { Plan, Share, learning_size, withheld_stretch_is_ignored }
 import ./rhythm { Rhythm }
-import ./search { Ranking }
+import ./search { Ranking, Trial }
+
+part boat_report
 
 const widest_bar = 30
 
@@ -107,9 +111,14 @@ fn rhythm_section(found: Rhythm?, interval: Duration) -> Text {
   correlation = stroke.correlation.to_fixed(2).replace("-0.00", "0.00")
   section(
     "Rhythm",
-    "{(60.0 / seconds).to_fixed(1)} strokes a minute: one every {stroke.period.to_fixed(1)} slots "
+    "{stroke_rate(stroke, interval)} strokes a minute: one every {stroke.period.to_fixed(1)} slots "
       + "({seconds.to_fixed(2)}s), with a correlation of {correlation}.",
   )
+}
+
+// In strokes a minute.
+fn stroke_rate(stroke: Rhythm, interval: Duration) -> Text {
+  (60.0 / (stroke.period * interval.float_seconds())).to_fixed(1)
 }
 
 fn model_section(fitted: Model?) -> Text {

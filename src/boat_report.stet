@@ -1,0 +1,108 @@
+// Words the results for two logs or more.
+part of report
+
+// `names` has the logs' names, in the plan's order.
+pub fn write_boat(plan: BoatPlan, names: [Text], limits: Limits, top: Positive) -> Text {
+  boat_advice(plan.learning, plan.comparison, names, limits, top)
+    + boat_withheld_section(plan.withheld, plan.comparison.together.recommended(), names)
+}
+
+// All of the report but its last section. It isn't given the withheld stretches.
+fn boat_advice(
+  learning: [Stretch],
+  comparison: Comparison,
+  names: [Text],
+  limits: Limits,
+  top: Positive,
+) -> Text {
+  totals = boat_totals(learning)
+  recommended = recommendation(comparison.together, totals, limits, "these logs")
+  "Learning from the first {boat_losses(learning)}\n"
+    + alone_section(learning, comparison.alone, names, limits.interval)
+    + layouts_section(comparison.together, totals.lost, limits, top)
+    + section("Recommendation", "{recommended}\n{stretches_table(learning, names)}")
+}
+
+fn alone_section(
+  learning: [Stretch],
+  choices: [Trial?],
+  names: [Text],
+  interval: Duration,
+) -> Text {
+  var rows: List<List<Text>> = [
+    ["log", "longest burst", "strokes a minute", "group", "spacing", "saved"],
+  ]
+  for at, stretch in learning {
+    rows.push(alone_row(names[at], stretch.log, choices[at], interval))
+  }
+
+  saved = counted(choices.sum(choice => choice?.saved else 0), "reading")
+  section(
+    "Each paddle alone",
+    unicode.format_table(rows, [:left, :right, :right, :right, :right, :right])
+      + "A layout for each paddle would save {saved} in all.",
+  )
+}
+
+fn alone_row(name: Str, log: PacketLog, choice: Trial?, interval: Duration) -> List<Text> {
+  bursts = Bursts.measure(log)
+  [
+    shown_name(name),
+    if bursts.count() == 0 { "0" } else { bursts.percentile(100).with_commas() },
+    rhythm.find(log, bursts, interval).map(stroke => stroke_rate(stroke, interval)) else "-",
+    choice.map(best => "{best.layout.group}") else "-",
+    choice.map(best => "{best.layout.spacing}") else "-",
+    (choice?.saved else 0).with_commas(),
+  ]
+}
+
+fn boat_withheld_section(withheld: [Stretch], choice: Trial?, names: [Text]) -> Text {
+  // The one section that sees the withheld stretches finds no rate and chooses no layout.
+  claim never uses rhythm.find
+  claim never uses search.rank
+
+  saved = choice.map(_ => withheld.sum(stretch => stretch.saved))
+  section(
+    "Withheld stretches",
+    "The last {boat_losses(withheld)}\n{outcome(saved, boat_totals(withheld))}\n"
+      + stretches_table(withheld, names),
+  )
+}
+
+fn stretches_table(stretches: [Stretch], names: [Text]) -> Text {
+  var rows: List<List<Text>> = [["log", "packets", "lost", "saved", "missing"]]
+  for at, stretch in stretches {
+    Totals { packets, lost } = totals_of(stretch.log)
+    rows.push([
+      shown_name(names[at]),
+      packets.with_commas(),
+      lost.with_commas(),
+      stretch.saved.with_commas(),
+      percent(lost - stretch.saved, packets),
+    ])
+  }
+
+  unicode.format_table(rows, [:left, :right, :right, :right, :right])
+}
+
+fn boat_losses(stretches: [Stretch]) -> Text {
+  Totals { packets, lost } = boat_totals(stretches)
+  "{counted(packets, "packet")} of {counted(stretches.size, "log")}, "
+    + "with {lost.with_commas()} lost ({percent(lost, packets)})."
+}
+
+fn boat_totals(stretches: [Stretch]) -> Totals {
+  Totals {
+    packets: stretches.sum(stretch => stretch.log.size),
+    lost: stretches.sum(stretch => stretch.log.lost_count()),
+  }
+}
+
+fn shown_name(name: Str) -> Text {
+  var shown = ""
+  for char in name.chars {
+    shown.push_char(if char.is_unsafe_to_print() { '?' } else { char })
+  }
+
+  shown
+}
