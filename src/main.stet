@@ -4,6 +4,7 @@
 import cli
 import io
 import ./limits { Delay, Interval, Limits, Percent }
+import ./log_files
 import ./log_text
 import ./plan { Plan, Share }
 import ./report
@@ -67,16 +68,8 @@ fn main() -> u8 {
     or not (any log_text.parse(_) returned given { given.size >= 100 })
 
   options = cli.read<Options>("paddle") catch e { return cli.report(e) }
-  text = io.reader_or_stdin(options.log?.path()).read_all() catch e {
+  log = log_files.read_one(options.log?.path(), options.withhold) catch e {
     return io.report(bad_input, "paddle: {e}")
-  }
-
-  log = log_text.parse(text) catch e { return io.report(bad_input, "paddle: {e}") }
-  if plan.learning_size(log.size, options.withhold) == 0 {
-    return io.report(
-      bad_input,
-      "paddle: the log is too short to withhold a stretch and learn from the rest",
-    )
   }
 
   limits = Limits {
