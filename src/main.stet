@@ -1,8 +1,9 @@
-// paddle [LOG] --interval TIME --max-delay TIME --max-airtime PERCENT
+// paddle [LOG...] --interval TIME --max-delay TIME --max-airtime PERCENT
 //
-// Reads a log of received and lost packets, and recommends a parity layout.
+// Reads logs of received and lost packets, and recommends one parity layout for them all.
 import cli
 import io
+import ./boat_plan { BoatPlan }
 import ./limits { Delay, Interval, Limits, Percent }
 import ./log_files
 import ./log_text
@@ -12,19 +13,21 @@ import ./report
 // Picks the parity layout that would have saved the most readings in a packet-loss log.
 // The log has 1 or . for each received packet, and 0 or x for each lost one.
 // It uses one spelling throughout: either 1 and 0, or . and x (or X).
+// Given several logs, one for each paddle, it picks one layout for the whole boat.
+// The options apply to every log, and no name may be given twice.
 data Options {
-  log: cli.FileOrDash?,  // the log, or standard input if there's none
-  interval: Interval,    // the time between readings, such as 10ms
-  max_delay: Delay,      // how late a saved reading may be, such as 500ms
-  max_airtime: Percent,  // how many parity packets may be sent per 100 readings
-  withhold: Share = 25,  // how much of the log's end to keep for the test
-  top: Rows = 5,         // how many layouts to list
+  logs: List<cli.FileOrDash>,  // each paddle's log, or standard input for - or none
+  interval: Interval,          // the time between readings, such as 10ms
+  max_delay: Delay,            // how late a saved reading may be, such as 500ms
+  max_airtime: Percent,        // how many parity packets may be sent per 100 readings
+  withhold: Share = 25,        // how much of the log's end to keep for the test
+  top: Rows = 5,               // how many layouts to list
 }
 
 type Rows = Int where it >= 1, "must be at least 1"
 
 Options is cli.Cli {
-  log as "LOG",
+  logs as "LOG",
   interval as "--interval TIME",
   max_delay as "--max-delay TIME",
   max_airtime as "--max-airtime PERCENT",
@@ -68,20 +71,27 @@ fn main() -> u8 {
     or not (any log_text.parse(_) returned given { given.size >= 100 })
 
   options = cli.read<Options>("paddle") catch e { return cli.report(e) }
-  log = log_files.read_one(options.log?.path(), options.withhold) catch e {
-    return io.report(bad_input, "paddle: {e}")
+  output = make_report(options) catch e { return io.report(bad_input, "paddle: {e}") }
+  io.with_stdout(add => add(output)) catch e {
+    return io.report(lost_output, "paddle: the report is incomplete: {e}")
   }
 
+  0
+}
+
+fn make_report(options: Options) -> Text {
   limits = Limits {
     interval: options.interval,
     max_delay: options.max_delay,
     max_airtime: options.max_airtime,
   }
 
-  output = report.write(Plan.make(log, limits, options.withhold), limits, options.top)
-  io.with_stdout(add => add(output)) catch e {
-    return io.report(lost_output, "paddle: the report is incomplete: {e}")
+  if options.logs.size <= 1 {
+    log = log_files.read_one(options.logs.first()?.path(), options.withhold)
+    return report.write(Plan.make(log, limits, options.withhold), limits, options.top)
   }
 
-  0
+  logs = log_files.read_several(options.logs, options.withhold)
+  names: List<Text> = options.logs.map(file => file.text())
+  report.write_boat(BoatPlan.make(logs, limits, options.withhold), names, limits, options.top)
 }

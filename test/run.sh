@@ -41,3 +41,4 @@ fi
 expect_exit 0 "$PROGRAM" --help
 expect_text out usage
 expect_text out 'one spelling throughout'
+expect_text out 'one layout for the whole boat'
