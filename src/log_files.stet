@@ -1,7 +1,7 @@
 // Reads the logs that the command line names.
 import cli
 import io
-import ./log_text
+import ./log_text { Damage }
 import ./packet_log { PacketLog }
 import ./plan { Share, learning_size }
 
@@ -11,6 +11,13 @@ TooShort is Shown {
   fn text(self) -> LogLine {
     "the log is too short to withhold a stretch and learn from the rest"
   }
+}
+
+// Why one of several logs was refused.
+pub data Refusal { name: Text, reason: LogLine }
+
+Refusal is Shown {
+  fn text(self) -> LogLine { "{quoted_line(@name)}: {@reason}" }
 }
 
 // Reads standard input if there's no path.
@@ -23,6 +30,18 @@ pub fn read_one(path: Path?, withhold: Share) -> PacketLog {
 // Stops at the first log that's refused, so none is ever skipped.
 pub fn read_several(files: [cli.FileOrDash], withhold: Share) -> List<PacketLog> {
   var logs = List<PacketLog>()
-  for file in files { logs.push(read_one(file.path(), withhold)) }
+  for file in files { logs.push(read_named(file, withhold)) }
   logs
+}
+
+// Each failure has the log's name in front, just once.
+fn read_named(file: cli.FileOrDash, withhold: Share) -> PacketLog {
+  name = file.text()
+  read_one(file.path(), withhold) catch e {
+    match e {
+      io.Error(error) if name == "-" => fail io.Error { ..error, path: name }
+      io.Error(error) => fail error
+      Damage(_) | TooShort(_) => fail Refusal { name, reason: "{e}" }
+    }
+  }
 }

@@ -1,5 +1,6 @@
 // These tests run the real main on a simulated machine.
 import random
+import shlex
 import server/scenarios { CommandResult, run_command, write_file }
 import ./plain_radio { transmit }
 import ./samples { Recipe, text_of, unpack }
@@ -640,5 +641,36 @@ test "a boat's tables are printed even if the advice is no parity" with scenario
     write_file("b.log", "..x.....\n")
     expect run_command("a.log b.log --interval 20ms --max-delay 60ms --max-airtime 25")
       == CommandResult { exit_code: 0, stdout: expected }
+  })
+}
+
+const unknown_symbol = "expected 1 or . for a received packet, or 0 or x for a lost one"
+const too_short = "the log is too short to withhold a stretch and learn from the rest"
+
+test "the first of a boat's logs that can't be used is refused by name" with scenarios {
+  (logs, input, message) = each(
+    ("a.log b.log gone.log", "", "\"b.log\": line 2, column 3: {unknown_symbol}"),
+    ("a.log gone.log b.log", "", "\"gone.log\": no such file or folder"),
+    ("a.log one.log c.log", "", "\"one.log\": {too_short}"),
+    ("a.log c.log one.log", "", "\"c.log\": line 1, column 2: {mixed}"),
+    ("a.log -", "..?", "\"-\": line 1, column 3: {unknown_symbol}"),
+    ("- gone.log", "", "\"-\": {too_short}"),
+  )
+  with_tool(() => {
+    write_file("a.log", "..x.....\n")
+    write_file("b.log", "1101\n11?1\n")
+    write_file("c.log", "1.0\n")
+    write_file("one.log", "1\n")
+    expect run_command("{logs} {usual}", input: input) == refusal(message)
+  })
+}
+
+test "a refused log's name is quoted as a missing file's is" with scenarios {
+  (name, quoted) = ("Åsa's \"2\"\n\\.log", `"Åsa's \x222\x22\x0a\x5c.log"`)
+  command = "{shlex.join(["short.log", name])} {usual}"
+  with_tool(() => {
+    expect run_command(command) == refusal("{quoted}: no such file or folder")
+    write_file(name, "1")
+    expect run_command(command) == refusal("{quoted}: {too_short}")
   })
 }

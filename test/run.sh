@@ -27,6 +27,12 @@ expect_text out '3 packets (30ms), with 1 lost'
 expect_exit 2 "$PROGRAM" missing $limits
 expect_text err 'no such file or folder'
 
+# Standard input that can't be read is called "-" only among several logs.
+expect_exit 2 "$PROGRAM" - $limits < .
+expect_text err 'paddle: "standard input": '
+expect_exit 2 "$PROGRAM" short.log - $limits < .
+expect_text err "paddle: \"-\": it's a folder"
+
 # The largest values that the options accept.
 echo '.x......' > one_loss.log
 expect_exit 0 "$PROGRAM" one_loss.log --interval 1us --max-delay 300000000h \
