@@ -29,9 +29,24 @@ pub fn read_one(path: Path?, withhold: Share) -> PacketLog {
 
 // Stops at the first log that's refused, so none is ever skipped.
 pub fn read_several(files: [cli.FileOrDash], withhold: Share) -> List<PacketLog> {
+  if first_repeat(names_of(files)) is some(name) { fail Refusal { name, reason: "given twice" } }
+
   var logs = List<PacketLog>()
   for file in files { logs.push(read_named(file, withhold)) }
   logs
+}
+
+pub fn names_of(files: [cli.FileOrDash]) -> List<Text> { files.map(file => file.text()) }
+
+// Returns the first name that repeats an earlier one.
+fn first_repeat(names: [Text]) -> Text? {
+  var seen = Set<Text>()
+  for name in names {
+    if seen.has(name) { return name }
+    seen.add(name)
+  }
+
+  none
 }
 
 // Each failure has the log's name in front, just once.

@@ -92,6 +92,6 @@ fn make_report(options: Options) -> Text {
   }
 
   logs = log_files.read_several(options.logs, options.withhold)
-  names: List<Text> = options.logs.map(file => file.text())
+  names = log_files.names_of(options.logs)
   report.write_boat(BoatPlan.make(logs, limits, options.withhold), names, limits, options.top)
 }

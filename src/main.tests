@@ -674,3 +674,25 @@ test "a refused log's name is quoted as a missing file's is" with scenarios {
     expect run_command(command) == refusal("{quoted}: {too_short}")
   })
 }
+
+test "the first name that repeats is refused, before any log is read" with scenarios {
+  (logs, name) = each(
+    ("a.log b.log b.log a.log", "b.log"),
+    ("gone.log a.log gone.log", "gone.log"),
+    ("- -", "-"),
+  )
+  with_tool(() => {
+    write_file("a.log", "..?.....\n")
+    write_file("b.log", "11011111\n")
+    expect run_command("{logs} {usual}") == refusal("\"{name}\": given twice")
+  })
+}
+
+test "names are compared as text, and not by their files or how they're shown" with scenarios {
+  names: List<Text> = each(["a", "b"], ["a", "./a"], ["a", "A"], ["a\t", "a\n"])
+  with_tool(() => {
+    for name in names { write_file(name, "..x.") }
+    expect run_command("{shlex.join(names)} {usual}").stdout
+      .starts_with("Learning from the first 6 packets of 2 logs")
+  })
+}
