@@ -139,14 +139,25 @@ type FewRows = Int where 1 <= it <= 60
 
 data Row { group: Int, spacing: Int, saved: Int }
 
-// Returns every layout that fits, on slots of 10ms, with the best first.
-fn plain_rows(slots: [Bool], delay_ms: Int, airtime: Int) -> List<Row> {
+fn plain_lost(slots: [Bool]) -> Int { slots.count(arrived => not arrived) }
+
+fn plain_saved(logs: [List<Bool>], group: Int, spacing: Int) -> Int {
+  logs.sum(slots => transmit(slots, group, spacing).saved)
+}
+
+fn plain_cut(slots: [Bool], withhold: Int) -> Int {
+  slots.size - (slots.size * withhold).ceil_div(100)
+}
+
+// Returns every layout that fits the longest log, on slots of 10ms, with the best first.
+fn plain_rows(logs: [List<Bool>], delay_ms: Int, airtime: Int) -> List<Row> {
+  longest = logs.map(slots => slots.size).max() else panic("there's a log")
   var rows = List<Row>()
   for group in reverse 1..=15 {
     for spacing in 1..=15 {
       delay = group * spacing
-      if 10 * delay <= delay_ms and group * airtime >= 100 and delay < slots.size {
-        rows.push(Row { group, spacing, saved: transmit(slots, group, spacing).saved })
+      if 10 * delay <= delay_ms and group * airtime >= 100 and delay < longest {
+        rows.push(Row { group, spacing, saved: plain_saved(logs, group, spacing) })
       }
     }
   }
@@ -159,12 +170,12 @@ fn plain_percent(part: Int, whole: Int) -> Text {
   "{(100.0 * (F64(part) / F64(whole))).to_fixed(1)}%"
 }
 
-fn plain_savings(slots: [Bool], row: Row) -> Text {
-  (lost, saved) =
-    (slots.count(arrived => not arrived), transmit(slots, row.group, row.spacing).saved)
+fn plain_savings(logs: [List<Bool>], row: Row) -> Text {
+  (packets, lost) = (logs.sum(slots => slots.size), logs.sum(slots => plain_lost(slots)))
+  saved = plain_saved(logs, row.group, row.spacing)
   if lost == 0 { return "There's nothing to save." }
   "The layout saves {saved} of {lost.with_noun("lost reading", "lost readings")} "
-    + "({plain_percent(saved, lost)}), which leaves {plain_percent(lost - saved, slots.size)} missing."
+    + "({plain_percent(saved, lost)}), which leaves {plain_percent(lost - saved, packets)} missing."
 }
 
 // Returns a section's lines, with single spaces between their words.
@@ -174,35 +185,44 @@ fn section_of(output: Str, title: Str) -> List<Text> {
 }
 
 fn expect_plain_report(slots: [Bool], delay_ms: Int, airtime: Int, withhold: Int, top: Int) {
-  cut = slots.size - (slots.size * withhold).ceil_div(100)
+  cut = plain_cut(slots, withhold)
   limits = "--interval 10ms --max-delay {delay_ms}ms --max-airtime {airtime}"
   run = run_command("{limits} --withhold {withhold} --top {top}", input: text_of(slots))
   expect run.exit_code == if cut == 0 { 2 } else { 0 }
   if cut == 0 { return }
 
-  tried = plain_rows(slots[..cut], delay_ms, airtime)
+  learning: List<List<Bool>> = [slots[..cut]]
+  best = expect_plain_advice(run.stdout, learning, plain_rows(learning, delay_ms, airtime), top)
+  expect section_of(run.stdout, "Withheld stretch")[1] == plain_outcome([slots[cut..]], best)
+}
+
+fn plain_outcome(withheld: [List<Bool>], best: Row?) -> Text {
+  best.map(row => plain_savings(withheld, row)) else "There's no layout to test."
+}
+
+// Returns the layout that was recommended.
+fn expect_plain_advice(output: Str, learning: [List<Bool>], tried: [Row], top: Int) -> Row? {
   listed = tried.first_items(top).filter(row => row.saved > 0)
-  lost = slots[..cut].count(arrived => not arrived)
-  layouts = section_of(run.stdout, "Layouts")
+  lost = learning.sum(slots => plain_lost(slots))
+  layouts = section_of(output, "Layouts")
   expect layouts[0].starts_with("Tried {tried.size} layout")
   expect layouts[min(2, layouts.size)..] == listed.map(row => {
     "{row.group} {row.spacing} {10 * row.group * row.spacing}ms {plain_percent(1, row.group)} "
       + "{row.saved} {plain_percent(row.saved, lost)}"
   })
 
-  advice = section_of(run.stdout, "Recommendation")
-  outcome = section_of(run.stdout, "Withheld stretch")[1]
+  advice = section_of(output, "Recommendation")
   best = listed.first() else {
-    expect advice[0].starts_with("No parity.") and outcome == "There's no layout to test."
-    return
+    expect advice[0].starts_with("No parity.")
+    return none
   }
 
   expect advice[0].starts_with("Groups of {best.group} reading")
   expect advice[0].contains("spaced {best.spacing} slot")
   expect advice[1].starts_with("That takes {plain_percent(1, best.group)} extra airtime")
   expect advice[1].ends_with("at most {10 * best.group * best.spacing}ms late.")
-  expect advice[2] == plain_savings(slots[..cut], best)
-  expect outcome == plain_savings(slots[cut..], best)
+  expect advice[2] == plain_savings(learning, best)
+  best
 }
 
 test "every layout and count that's printed is the plain radio's" (
@@ -694,5 +714,89 @@ test "names are compared as text, and not by their files or how they're shown" w
     for name in names { write_file(name, "..x.") }
     expect run_command("{shlex.join(names)} {usual}").stdout
       .starts_with("Learning from the first 6 packets of 2 logs")
+  })
+}
+
+type Boat = List<Recipe> where 2 <= it.size <= 4
+
+// Runs the command on logs that are named seat0, seat1 and so on.
+fn run_boat(logs: [List<Bool>], options: Str) -> CommandResult {
+  var command = ""
+  for seat, slots in logs {
+    write_file("seat{seat}", text_of(slots))
+    command.add("seat{seat} ")
+  }
+
+  run_command(command + options)
+}
+
+fn plain_table(stretches: [List<Bool>], best: Row?) -> List<Text> {
+  List.filled_by(stretches.size, seat => {
+    slots = stretches[seat]
+    lost = plain_lost(slots)
+    saved = best.map(row => transmit(slots, row.group, row.spacing).saved) else 0
+    "seat{seat} {slots.size} {lost} {saved} {plain_percent(lost - saved, slots.size)}"
+  })
+}
+
+test "every layout and count that's printed for a boat is the plain radios'" (
+  boat: Boat,
+  delay_ms: DelayMs,
+  airtime: WholePercent,
+  withhold: Share,
+  top: FewRows,
+) with scenarios {
+  logs = boat.map(recipe => recipe.slots())
+  learning = logs.map(slots => copy slots[..plain_cut(slots, withhold)])
+  withheld = logs.map(slots => copy slots[plain_cut(slots, withhold)..])
+  limits = "--interval 10ms --max-delay {delay_ms}ms --max-airtime {airtime}"
+  with_tool(() => {
+    run = run_boat(logs, "{limits} --withhold {withhold} --top {top}")
+    if learning.find_where(slots => slots.is_empty()) is some(seat) {
+      expect run == refusal("\"seat{seat}\": {too_short}")
+      return
+    }
+
+    best = expect_plain_advice(run.stdout, learning, plain_rows(learning, delay_ms, airtime), top)
+    expect section_of(run.stdout, "Recommendation").last_items(logs.size)
+      == plain_table(learning, best)
+
+    last_section = section_of(run.stdout, "Withheld stretches")
+    expect last_section[1] == plain_outcome(withheld, best)
+    expect last_section[3..] == plain_table(withheld, best)
+  })
+}
+
+// Two packets are added, so that no log is too short.
+fn usable_logs(boat: Boat) -> List<List<Bool>> { boat.map(recipe => recipe.slots() + [true, true]) }
+
+test "the order of the logs only changes the order of their rows" (boat: Boat, seed: u32)
+    with scenarios {
+  var rng = random.new(seed), seats = List.filled_by(boat.size, seat => seat)
+  rng.shuffle(edit seats)
+  with_tool(() => {
+    lines = run_boat(usable_logs(boat), usual).stdout.lines().map(line => copy line)
+    var expected = copy lines
+    for first_row, line in lines {
+      if not line.starts_with("  seat0") { continue }
+      for row, seat in seats { expected[first_row + row] = lines[first_row + seat] }
+    }
+
+    expect run_command(seats.map(seat => "seat{seat} ").join("") + usual)
+      == CommandResult { exit_code: 0, stdout: expected.join("\n") + "\n" }
+  })
+}
+
+test "turning a boat's withheld stretches inside out only changes the last section" (boat: Boat)
+    with scenarios {
+  logs = usable_logs(boat)
+  flipped = logs.map(slots => {
+    List.filled_by(slots.size, slot => slots[slot] == (slot < plain_cut(slots, 25)))
+  })
+
+  with_tool(() => {
+    output = run_boat(logs, usual).stdout
+    (advice, some(_)) = output.cut_text("Withheld stretches") else panic("there's a report")
+    expect run_boat(flipped, usual).stdout.starts_with("{advice}Withheld stretches")
   })
 }
