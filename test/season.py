@@ -1,12 +1,14 @@
 #!/usr/bin/env python3
 """Runs the built program, $PROGRAM, on two made-up hours at 500 packets a second.
 
-Its best counts, and a spread of the others, are checked by a loop over the groups.
+Its best counts, and a spread of the others, are checked by a loop over the groups. It then plans for
+a boat of twenty such logs.
 """
 import os
 import random
 import re
 import subprocess
+from pathlib import Path
 
 SLOTS = 3_600_000
 STROKE = 400  # slots, which is 75 strokes a minute
@@ -32,11 +34,10 @@ def saved(log, group, spacing):
     )
 
 
-def plan(log):
+def plan(log="", names=()):
     options = "--interval 2ms --max-delay 2s --max-airtime 25 --top 10000".split()
-    run = subprocess.run(
-        [os.environ["PROGRAM"], *options], input=log, capture_output=True, text=True, check=True
-    )
+    command = [os.environ["PROGRAM"], *names, *options]
+    run = subprocess.run(command, input=log, capture_output=True, text=True, check=True)
     return run.stdout.replace(",", "")
 
 
@@ -70,3 +71,32 @@ pieces = [paddling(seed, 30_000, stroke) for seed, stroke in enumerate([400, 500
 ladder = "".join(piece + "." * 6_000 for piece in pieces) * 20
 assert len(ladder) == SLOTS
 assert abs(float(re.search(r"([\d.]+) strokes a minute", plan(ladder))[1]) - 60) < 0.5
+
+# A boat of twenty paddles. Each log is one of those two, begun at a different place.
+seats = {}
+for seat, source in enumerate([log, ladder] * 10, 1):
+    name, start = f"seat{seat}.log", seat * 100_003
+    seats[name] = source[start:] + source[:start]
+    Path(name).write_text(seats[name])
+
+boat = plan(names=seats)
+assert f"Tried {allowed} layouts" in boat
+ADVICE = r"(?s)Groups of (\d+) readings spaced (\d+) slots.*?saves (\d+)"
+group, spacing, total = map(int, re.search(ADVICE, boat).groups())
+cells = {name: [row.split() for row in re.findall(rf"  {name} (.*)", boat)] for name in seats}
+assert total == sum(int(learning_row[2]) for _, learning_row, _ in cells.values())
+
+# Each log's first row is what a run on it alone gives.
+for name in seats:
+    alone = plan(names=[name])
+    assert cells[name][0] == [
+        re.search(r"longest (\d+)", alone)[1],
+        re.search(r"([\d.]+) strokes a minute", alone)[1],
+        *re.search(ADVICE, alone).groups(),
+    ], name
+
+# Its other two are for the boat's layout. The loop is slow, so it checks one log of each kind.
+for name in ["seat1.log", "seat20.log"]:
+    stretches = seats[name][: len(learning)], seats[name][len(learning) :]
+    counts = [[len(part), part.count("x"), saved(part, group, spacing)] for part in stretches]
+    assert [list(map(int, row[:3])) for row in cells[name][1:]] == counts, name
