@@ -2,18 +2,55 @@
 import ./layout { Layout }
 import ./limits { Limits }
 import ./packet_log { PacketLog }
+import ./recovery { rebuilt_in_all, rebuilt_readings }
 import ./search { Ranking, Trial }
+
+part proofs/boat_search
 
 // `alone` has what would be recommended for each log by itself.
 pub data Comparison { together: Ranking, alone: List<Trial?> }
 
+// A layout is left out if its first parity packet is due after the end of every log.
+pub spec fn is_tried(logs: [PacketLog], limits: Limits, layout: Layout) -> Bool {
+  limits.allows(layout) and any log in logs { layout.group * layout.spacing < log.size }
+}
+
 // The logs' own rankings are added up, so each log is replayed just once. A layout that a short
 // log's ranking leaves out is too long to save anything there.
 pub fn compare(logs: [PacketLog], limits: Limits) -> Comparison {
+  claim every trial in result.together.trials { trial.saved == rebuilt_in_all(logs, trial.layout) }
+  claim every trial in result.together.trials { is_tried(logs, limits, trial.layout) }
+  claim every layout: Layout {
+    if is_tried(logs, limits, layout) {
+      any trial in result.together.trials { trial.layout == layout }
+    }
+  }
+
+  // Each trial beats all that follow it, so no layout is there twice.
+  claim every later, trial in result.together.trials {
+    every earlier in 0..later { result.together.trials[earlier].beats(trial) }
+  }
+
+  // Nothing within the limits would have rebuilt more, whether it was tried or not.
+  claim every other: Layout {
+    if limits.allows(other) {
+      rebuilt_in_all(logs, other) <= (result.together.recommended()?.saved else 0)
+    }
+  }
+
+  claim result.alone.size == logs.size
+  claim every at, log in logs { result.alone[at] == search.rank(log, limits).recommended() }
+
   var totals = Map<Layout, Int>(), alone = List<Trial?>()
-  for log in logs {
+  for done, log in logs {
+    invariant holds_totals(totals, logs[..done], limits)
+    invariant alone.size == done
+    invariant every at in 0..done { alone[at] == search.rank(logs[at], limits).recommended() }
+
     ranking = search.rank(log, limits)
+    spec before = totals
     add_up(edit totals, ranking.trials)
+    proof log_is_added(totals, before, logs, done, limits, ranking.trials)
     alone.push(ranking.recommended())
   }
 
@@ -22,5 +59,12 @@ pub fn compare(logs: [PacketLog], limits: Limits) -> Comparison {
 }
 
 fn add_up(edit totals: Map<Layout, Int>, trials: [Trial]) {
-  for trial in trials { totals.get_or_insert(trial.layout, 0) += trial.saved }
+  proved require trials.all_distinct(trial => trial.layout)
+  claim has_added(totals, old totals, trials)
+
+  for done, trial in trials {
+    invariant has_added(totals, old totals, trials[..done])
+
+    totals.get_or_insert(trial.layout, 0) += trial.saved
+  }
 }

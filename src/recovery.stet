@@ -15,6 +15,11 @@ pub spec fn rebuilt_readings(log: PacketLog, layout: Layout) -> Int {
   range_list(0, log.size).count(slot => is_rebuilt(log, layout, slot))
 }
 
+// Each paddle's readings are rebuilt from its own log alone.
+pub spec fn rebuilt_in_all(logs: [PacketLog], layout: Layout) -> Int {
+  logs.sum(log => rebuilt_readings(log, layout))
+}
+
 // A lost reading is rebuilt if its parity packet arrived, and so did the other readings in that.
 pub spec fn is_rebuilt(log: PacketLog, layout: Layout, slot: Int) -> Bool {
   parity = layout.parity_slot(slot)

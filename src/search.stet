@@ -45,6 +45,12 @@ pub fn rank(log: PacketLog, limits: Limits) -> Ranking {
 }
 
 pub fn Ranking.of_trials(take unsorted: List<Trial>) -> Ranking {
+  proved require unsorted.all_distinct(trial => trial.layout)
+  claim is_permutation(result.trials, old unsorted)
+  claim every later, trial in result.trials {
+    every earlier in 0..later { result.trials[earlier].beats(trial) }
+  }
+
   var trials = unsorted
   trials.sort_by(trial => (-trial.saved, -trial.layout.group, trial.layout.spacing))
   Ranking { trials }
