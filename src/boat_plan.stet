@@ -1,8 +1,10 @@
 // Chooses one layout on the first part of every paddle's log, and tests it on the rest of each.
 import ./boat_search { Comparison }
+import ./layout { Layout }
 import ./limits { Limits }
 import ./packet_log { PacketLog }
 import ./plan { Share, learning_size }
+import ./recovery { rebuilt_in_all, rebuilt_readings }
 import ./replay
 import ./search { Trial }
 
@@ -13,6 +15,36 @@ pub data Stretch { log: PacketLog, saved: Int }
 pub data BoatPlan { learning: List<Stretch>, withheld: List<Stretch>, comparison: Comparison }
 
 pub fn BoatPlan.make(logs: [PacketLog], limits: Limits, withhold: Share) -> BoatPlan {
+  claim result.learning.size == logs.size and result.withheld.size == logs.size
+
+  // Each log is cut just as it would be alone.
+  claim every at, log in logs {
+    cut = learning_size(log.size, withhold)
+    identical(result.learning[at].log, log.before(cut))
+      and identical(result.withheld[at].log, log.from(cut))
+  }
+
+  claim identical(result.comparison, boat_search.compare(logs_of(result.learning), limits))
+
+  // Each count is what that paddle's receiver would have rebuilt, and they add up to the boat's.
+  claim if result.comparison.together.recommended() is some(best) {
+    limits.allows(best.layout)
+      and best.saved == result.learning.sum(stretch => stretch.saved)
+      and every stretch in result.learning + result.withheld {
+        stretch.saved == rebuilt_readings(stretch.log, best.layout)
+      }
+  } else {
+    every stretch in result.learning + result.withheld { stretch.saved == 0 }
+  }
+
+  // Nothing within the limits would have rebuilt more.
+  claim every other: Layout {
+    if limits.allows(other) {
+      rebuilt_in_all(logs_of(result.learning), other)
+        <= result.learning.sum(stretch => stretch.saved)
+    }
+  }
+
   learning = logs.map(log => log.before(learning_size(log.size, withhold)))
   comparison = boat_search.compare(learning, limits)
   choice = comparison.together.recommended()
@@ -25,7 +57,18 @@ pub fn BoatPlan.make(logs: [PacketLog], limits: Limits, withhold: Share) -> Boat
   }
 }
 
+spec fn logs_of(stretches: [Stretch]) -> [PacketLog] { stretches.map(stretch => stretch.log) }
+
 fn replay_each(logs: [PacketLog], choice: Trial?) -> List<Stretch> {
+  claim identical(logs_of(result), logs)
+  claim every stretch in result {
+    stretch.saved
+      == if choice is some(best) { rebuilt_readings(stretch.log, best.layout) } else { 0 }
+  }
+
+  claim result.sum(stretch => stretch.saved)
+    == if choice is some(best) { rebuilt_in_all(logs, best.layout) } else { 0 }
+
   logs.map(log => {
     Stretch { log, saved: if choice is some(best) { replay.saved(log, best.layout) } else { 0 } }
   })
