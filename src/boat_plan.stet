@@ -73,3 +73,37 @@ fn replay_each(logs: [PacketLog], choice: Trial?) -> List<Stretch> {
     Stretch { log, saved: if choice is some(best) { replay.saved(log, best.layout) } else { 0 } }
   })
 }
+
+// In another order, the logs get the same ranking, and each log gets the same results as before.
+pub proof fn order_only_moves_rows(
+  a: [PacketLog],
+  b: [PacketLog],
+  limits: Limits,
+  withhold: Share,
+) {
+  require is_permutation(a, b)
+
+  spec first = BoatPlan.make(a, limits, withhold)
+  spec second = BoatPlan.make(b, limits, withhold)
+  claim identical(first.comparison.together, second.comparison.together)
+  claim every from in 0..a.size {
+    every to in 0..b.size {
+      if identical(a[from], b[to]) {
+        first.comparison.alone[from] == second.comparison.alone[to]
+          and identical(first.learning[from], second.learning[to])
+          and identical(first.withheld[from], second.withheld[to])
+      }
+    }
+  }
+
+  prove identical(
+    logs_of(first.learning),
+    a.map(log => log.before(learning_size(log.size, withhold))),
+  )
+  prove identical(
+    logs_of(second.learning),
+    b.map(log => log.before(learning_size(log.size, withhold))),
+  )
+  permutation_map(a, b, log => log.before(learning_size(log.size, withhold)))
+  boat_search.order_is_ignored(logs_of(first.learning), logs_of(second.learning), limits)
+}

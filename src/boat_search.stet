@@ -68,3 +68,21 @@ fn add_up(edit totals: Map<Layout, Int>, trials: [Trial]) {
     totals.get_or_insert(trial.layout, 0) += trial.saved
   }
 }
+
+// The same logs get the same ranking, and so the same layout, in any order.
+pub proof fn order_is_ignored(a: [PacketLog], b: [PacketLog], limits: Limits) {
+  require is_permutation(a, b)
+  claim identical(compare(a, limits).together, compare(b, limits).together)
+
+  (first, second) = (compare(a, limits).together.trials, compare(b, limits).together.trials)
+  prove every layout: Layout {
+    rebuilt_in_all(a, layout) == rebuilt_in_all(b, layout)
+      and is_tried(a, limits, layout) == is_tried(b, limits, layout)
+  } by {
+    permutation_sum(a, b, log => rebuilt_readings(log, layout))
+  }
+
+  prove every trial in first { second.has(trial) }
+  prove every trial in second { first.has(trial) }
+  same_members_sorted(first, second, (one, other) => one.beats(other))
+}
