@@ -107,3 +107,32 @@ pub proof fn order_only_moves_rows(
   permutation_map(a, b, log => log.before(learning_size(log.size, withhold)))
   boat_search.order_is_ignored(logs_of(first.learning), logs_of(second.learning), limits)
 }
+
+pub spec fn learn_the_same(a: [PacketLog], b: [PacketLog], withhold: Share) -> Bool {
+  a.size == b.size and every at in 0..a.size {
+    a[at].size == b[at].size and every slot in 0..learning_size(a[at].size, withhold) {
+      a[at].arrived(slot) == b[at].arrived(slot)
+    }
+  }
+}
+
+// Boats that only differ in their withheld stretches get plans that only differ there too.
+pub proof fn withheld_stretches_are_ignored(
+  a: [PacketLog],
+  b: [PacketLog],
+  limits: Limits,
+  withhold: Share,
+) {
+  require learn_the_same(a, b, withhold)
+
+  spec first = BoatPlan.make(a, limits, withhold)
+  spec second = BoatPlan.make(b, limits, withhold)
+  claim identical(first.comparison, second.comparison)
+  claim identical(first.learning, second.learning)
+
+  prove every at in 0..a.size { identical(first.learning[at].log, second.learning[at].log) } by {
+    packet_log.later_slots_leave_no_trace(a[at], b[at], learning_size(a[at].size, withhold))
+  }
+
+  prove identical(logs_of(first.learning), logs_of(second.learning))
+}

@@ -7,6 +7,29 @@ pub fn write_boat(plan: BoatPlan, names: [Text], limits: Limits, top: Positive) 
     + boat_withheld_section(plan.withheld, plan.comparison.together.recommended(), names)
 }
 
+// Whatever the withheld stretches are changed to, the report is the same up to its last section.
+// This is only here to be proved.
+pub fn boat_keeps_its_advice(
+  logs: [PacketLog],
+  changed: [PacketLog],
+  names: [Text],
+  limits: Limits,
+  withhold: Share,
+  top: Positive,
+) -> ProofOnly<Bool> {
+  proved require boat_plan.learn_the_same(logs, changed, withhold)
+  claim result
+
+  before = BoatPlan.make(logs, limits, withhold)
+  after = BoatPlan.make(changed, limits, withhold)
+  proof boat_plan.withheld_stretches_are_ignored(logs, changed, limits, withhold)
+  first_advice = boat_advice(before.learning, before.comparison, names, limits, top)
+  choice = before.comparison.together.recommended()
+  last_section = boat_withheld_section(after.withheld, choice, names)
+  report = write_boat(after, names, limits, top)
+  proof_only(report == first_advice + last_section)
+}
+
 // All of the report but its last section. It isn't given the withheld stretches.
 fn boat_advice(
   learning: [Stretch],
