@@ -22,6 +22,13 @@ Refusal is Shown {
 
 // Reads standard input if there's no path.
 pub fn read_one(path: Path?, withhold: Share) -> PacketLog {
+  claim if succeeds {
+    any log_text.parse(_) returned given { identical(result, given) }
+  }
+
+  // 100 packets leave something to learn from, whatever is withheld.
+  claim succeeds or not (any log_text.parse(_) returned given { given.size >= 100 })
+
   log = log_text.parse(io.reader_or_stdin(path).read_all())
   if learning_size(log.size, withhold) == 0 { fail TooShort {} }
   log
@@ -29,19 +36,41 @@ pub fn read_one(path: Path?, withhold: Share) -> PacketLog {
 
 // Stops at the first log that's refused, so none is ever skipped.
 pub fn read_several(files: [cli.FileOrDash], withhold: Share) -> List<PacketLog> {
+  spec has_repeat = not files.all_distinct(file => file.text())
+  claim fails == (has_repeat or read_one failed _)
+  claim if has_repeat { read_one never called }
+  claim if succeeds {
+    result.size == files.size and every at, log in result { was_read(files[at], log) }
+  }
+
   if first_repeat(names_of(files)) is some(name) { fail Refusal { name, reason: "given twice" } }
 
   var logs = List<PacketLog>()
-  for file in files { logs.push(read_named(file, withhold)) }
+  for done, file in files {
+    invariant read_one never failed
+    invariant logs.size == done and every at, log in logs { was_read(files[at], log) }
+
+    logs.push(read_named(file, withhold))
+  }
+
   logs
+}
+
+spec fn was_read(file: cli.FileOrDash, log: PacketLog) -> Bool {
+  any read_named(named, _) returned given { identical(named, file) and identical(given, log) }
 }
 
 pub fn names_of(files: [cli.FileOrDash]) -> List<Text> { files.map(file => file.text()) }
 
 // Returns the first name that repeats an earlier one.
 fn first_repeat(names: [Text]) -> Text? {
+  claim (result is none) == names.all_distinct(name => name)
+
   var seen = Set<Text>()
-  for name in names {
+  for done, name in names {
+    invariant names[..done].all_distinct(earlier => earlier)
+    invariant every earlier: Text { seen.has(earlier) == names[..done].has(earlier) }
+
     if seen.has(name) { return name }
     seen.add(name)
   }

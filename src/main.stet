@@ -37,6 +37,15 @@ Options is cli.Cli {
 const bad_input: u8 = 2
 const lost_output: u8 = 3
 
+spec fn was_asked_for(limits: Limits, withhold: Share) -> Bool {
+  any cli.read<Options>(_, _, _, _, _) returned asked {
+    limits.interval == asked.interval
+      and limits.max_delay == asked.max_delay
+      and limits.max_airtime == asked.max_airtime
+      and withhold == asked.withhold
+  }
+}
+
 fn main() -> u8 {
   // The plan is made from all of the input, with the limits that were asked for.
   claim before log_text.parse(parsed) {
@@ -45,29 +54,48 @@ fn main() -> u8 {
 
   claim before Plan.make(planned, used, share) {
     (any log_text.parse(_) returned given { identical(planned, given) })
-      and any cli.read<Options>(_, _, _, _, _) returned asked {
-        used.interval == asked.interval
-          and used.max_delay == asked.max_delay
-          and used.max_airtime == asked.max_airtime
-          and share == asked.withhold
-      }
+      and was_asked_for(used, share)
   }
 
   claim before report.write(reported, shown, _) {
     any Plan.make(_, used, _) returned made { identical(reported, made) and shown == used }
   }
 
+  // So is a boat's, from all the logs that were named.
+  claim before log_files.read_several(files, share) {
+    files.size >= 2 and any cli.read<Options>(_, _, _, _, _) returned asked {
+      identical(files, asked.logs) and share == asked.withhold
+    }
+  }
+
+  claim before BoatPlan.make(planned, used, share) {
+    (any log_files.read_several(_, _) returned given { identical(planned, given) })
+      and was_asked_for(used, share)
+  }
+
+  claim before report.write_boat(reported, _, shown, _) {
+    any BoatPlan.make(_, used, _) returned made { identical(reported, made) and shown == used }
+  }
+
   // A run that succeeds prints that plan's report and nothing else. A damaged log gets none.
   claim if result == 0 {
-    any report.write(_, _, _) returned written { io.printed() == written.bytes }
+    any cli.read<Options>(_, _, _, _, _) returned asked {
+      if asked.logs.size < 2 {
+        any report.write(_, _, _) returned written { io.printed() == written.bytes }
+      } else {
+        any report.write_boat(_, _, _, _) returned written { io.printed() == written.bytes }
+      }
+    }
   }
 
   claim if log_text.parse failed _ { result == 2 and io.with_stdout never called }
+  claim if log_files.read_several failed _ { result == 2 and io.with_stdout never called }
 
   // Any other log gets its report, unless the output is lost. 100 packets leave something to learn
-  // from, whatever is withheld.
+  // from, whatever is withheld. `read_several` says when a boat is refused.
   claim result == 0
     or io.with_stdout failed _
+    or log_files.read_several failed _
     or not (any log_text.parse(_) returned given { given.size >= 100 })
 
   options = cli.read<Options>("paddle") catch e { return cli.report(e) }
