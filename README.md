@@ -4,7 +4,8 @@ A sensor on a dragon boat's paddle loses radio contact whenever it dips underwat
 reads a log of received and lost packets. It measures the bursts, finds the stroke rhythm and fits a
 good-and-bad-state (Gilbert-Elliott) model. It then replays every parity layout within your delay
 and airtime limits, recommends the one that would have saved the most readings, and tests it on a
-stretch of the log that it hasn't seen.
+stretch of the log that it hasn't seen. Given a log for each paddle, it chooses one layout for
+[the whole boat](#a-whole-boat).
 
 ## Running it
 
@@ -50,7 +51,7 @@ That prints:
 
 | Argument | Meaning |
 |-|-|
-| `LOG` | The log. With none, or `-`, it's read from standard input. |
+| `LOG...` | The log, or one for each paddle. With none, or for `-`, standard input is read. |
 | `--interval TIME` | The time between readings, which is one *slot*. Required. |
 | `--max-delay TIME` | How late a saved reading may be. Required. |
 | `--max-airtime PERCENT` | How many parity packets may be sent per 100 readings. Required. |
@@ -128,6 +129,70 @@ The figures are rough if the stays last only a few slots.
 of paddling (3.6 million packets) take about 0.1 s and 13 MB. 100 million packets take 2 to 4 s and
 180 MB. The number of layouts, and so the time and memory, grows with the delay limit in slots.
 
+## A whole boat
+
+A boat has one radio setting for all its paddles, so give the command all their logs:
+
+    tmp/paddle examples/seat1.log examples/seat2.log examples/seat3.log \
+      --interval 20ms --max-delay 1s --max-airtime 25
+
+That prints:
+
+    Learning from the first 6,300 packets of 3 logs, with 1,179 lost (18.7%).
+
+    Each paddle alone
+      log                 longest burst  strokes a minute  group  spacing  saved
+      examples/seat1.log              4              71.4      4        4    208
+      examples/seat2.log              9              71.4      4        9    397
+      examples/seat3.log             13              71.4      4       10    249
+      A layout for each paddle would save 854 readings in all.
+
+    Layouts
+      Tried 116 layouts within 1s of delay and 25% extra airtime.
+      group  spacing  delay  airtime  saved  of lost
+          4        9  720ms    25.0%    824    69.9%
+          4       11  880ms    25.0%    776    65.8%
+          4       10  800ms    25.0%    767    65.1%
+          4        8  640ms    25.0%    744    63.1%
+          4       12  960ms    25.0%    740    62.8%
+
+    Recommendation
+      Groups of 4 readings, spaced 9 slots apart, with one parity packet each.
+      That takes 25.0% extra airtime, and a saved reading is at most 720ms late.
+      The layout saves 824 of 1,179 lost readings (69.9%), which leaves 5.6% missing.
+      log                 packets  lost  saved  missing
+      examples/seat1.log    2,250   225    205     0.9%
+      examples/seat2.log    2,250   467    397     3.1%
+      examples/seat3.log    1,800   487    222    14.7%
+
+    Withheld stretches
+      The last 2,100 packets of 3 logs, with 385 lost (18.3%).
+      The layout saves 260 of 385 lost readings (67.5%), which leaves 6.0% missing.
+      log                 packets  lost  saved  missing
+      examples/seat1.log      750    70     63     0.9%
+      examples/seat2.log      750   156    126     4.0%
+      examples/seat3.log      600   159     71    14.7%
+
+**Choosing.** The options apply to every log. Logs may differ in length and in spelling, and one may
+be `-`. Each is cut into its own two stretches, and each stretch is replayed alone. The layouts
+tried are those that the longest log would get. They're ranked by the readings saved in all the
+learning stretches together, so the winner needn't be any one paddle's best.
+
+**The tables.** `Each paddle alone` has what a run on each log alone gives, so its total shows what
+sharing a layout costs. A `-` there means no rate, or no layout. The last two tables are for the
+boat's layout, and have 0 saved if the advice is "No parity". `missing` is the share of a stretch's
+packets that were lost and not saved. Rows are in the order given, and a name has `?` for each
+control character.
+
+**Refusals** have exit code 2 and no report, and no log is ever skipped.
+- A name that's given twice is refused before any log is read. Names are compared as text, so
+  `a.log` and `./a.log` count as two paddles.
+- Otherwise the first log that can't be read, is damaged or is too short is refused by name, as in
+  `paddle: "b.log": line 2, column 3: expected ...`. Standard input is `"-"`.
+
+**Speed.** Twenty logs of two hours, with a reading every 2ms and a delay limit of 2s, take about
+30 MB, and less time than running them one by one, since no model is fitted.
+
 ## What's proved
 
 - **The log.** A log with anything but the symbols, blanks and comments above, with packets in both
@@ -151,12 +216,26 @@ of paddling (3.6 million packets) take about 0.1 s and 13 MB. 100 million packet
   word, up to its last section. That section finds no rate and chooses no layout.
 - **The command.** A run that gives a report prints just the one for all of the input that it read,
   with the limits and the withheld share that its options hold. Once a log of 100 packets or more
-  has been read, it's never refused.
+  has been read, that log is never refused.
 
-The proofs of the counts, the limits, the choice and the order stop at the numbers that the report
-is given, and don't cover how it words them. Reading the symbols is proved to finish without a
-crash. The other proofs are about runs that finish, and indexes and arithmetic that aren't proved
-safe are checked at run time.
+For a boat:
+- **The totals.** Each log is cut as it would be alone. Each layout's count is exactly the sum of
+  what the paddles' receivers would have rebuilt. Each stretch's count for the chosen layout is
+  exact too, and the learning stretches' counts add up to the boat's.
+- **The shared layout.** Just the layouts that meet both limits and fit the longest learning stretch
+  are tried, and they're ranked as above. None within the limits has a larger sum than the chosen
+  one. Each paddle's own layout and count are those that it would get alone.
+- **The logs' order** changes neither the ranking nor any log's own layout or counts.
+- **The withheld stretches.** Two boats that differ only in which packets their withheld stretches
+  lost get the same report, word for word, up to its last section.
+- **No log is skipped.** The plan has one for each name, in order. A boat is refused, with exit code
+  2 and no report, just when a name repeats or one of its logs is refused. If a name repeats, no log
+  is read.
+
+The proofs of the counts, the limits, the choice and the order, for one log or a boat, stop at the
+numbers that the report is given, and don't cover how it words them. Reading the symbols is proved
+to finish without a crash. The other proofs are about runs that finish, and indexes and arithmetic
+that aren't proved safe are checked at run time.
 
 The claims take the rule for saving a reading from src/recovery.stet and src/layout.stet, and the
 log's format from src/log_text.stet. `stet prove --list-claims` lists them.
@@ -168,6 +247,10 @@ log's format from src/log_text.stet. `stet prove --list-claims` lists them.
   separate loop checks the built program's counts on 3.6 million packets.
 - Wording the report. The layouts, counts, delays and percentages that it prints for generated logs
   and limits are compared with that plain radio's.
+- A boat's report: putting each name on its row, adding up the other totals, and that another order
+  of the logs only moves their rows. For twenty logs of two hours, the built program's rows under
+  `Each paddle alone` are compared with separate runs.
+- Which name a boat's refusal gives.
 - The burst lengths, against a plain count.
 - The rhythm and the model, which are estimates. They're tested on made-up logs whose true values
   are known, including generated practices with several rates and rests. So it isn't proved that the

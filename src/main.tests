@@ -800,3 +800,51 @@ test "turning a boat's withheld stretches inside out only changes the last secti
     expect run_boat(flipped, usual).stdout.starts_with("{advice}Withheld stretches")
   })
 }
+
+const example_logs = embed "../examples/"
+
+test "the boat in the README" with scenarios {
+  logs = "examples/seat1.log examples/seat2.log examples/seat3.log"
+  expected = """
+    Learning from the first 6,300 packets of 3 logs, with 1,179 lost (18.7%).
+
+    Each paddle alone
+      log                 longest burst  strokes a minute  group  spacing  saved
+      examples/seat1.log              4              71.4      4        4    208
+      examples/seat2.log              9              71.4      4        9    397
+      examples/seat3.log             13              71.4      4       10    249
+      A layout for each paddle would save 854 readings in all.
+
+    Layouts
+      Tried 116 layouts within 1s of delay and 25% extra airtime.
+      group  spacing  delay  airtime  saved  of lost
+          4        9  720ms    25.0%    824    69.9%
+          4       11  880ms    25.0%    776    65.8%
+          4       10  800ms    25.0%    767    65.1%
+          4        8  640ms    25.0%    744    63.1%
+          4       12  960ms    25.0%    740    62.8%
+
+    Recommendation
+      Groups of 4 readings, spaced 9 slots apart, with one parity packet each.
+      That takes 25.0% extra airtime, and a saved reading is at most 720ms late.
+      The layout saves 824 of 1,179 lost readings (69.9%), which leaves 5.6% missing.
+      log                 packets  lost  saved  missing
+      examples/seat1.log    2,250   225    205     0.9%
+      examples/seat2.log    2,250   467    397     3.1%
+      examples/seat3.log    1,800   487    222    14.7%
+
+    Withheld stretches
+      The last 2,100 packets of 3 logs, with 385 lost (18.3%).
+      The layout saves 260 of 385 lost readings (67.5%), which leaves 6.0% missing.
+      log                 packets  lost  saved  missing
+      examples/seat1.log      750    70     63     0.9%
+      examples/seat2.log      750   156    126     4.0%
+      examples/seat3.log      600   159     71    14.7%
+
+    """
+  with_tool(() => {
+    for (name, contents) in example_logs { write_file("examples/{name}", contents) }
+    expect run_command("{logs} --interval 20ms --max-delay 1s --max-airtime 25")
+      == CommandResult { exit_code: 0, stdout: expected }
+  })
+}
