@@ -80,6 +80,10 @@ fn first_repeat(names: [Text]) -> Text? {
 
 // Each failure has the log's name in front, just once.
 fn read_named(file: cli.FileOrDash, withhold: Share) -> PacketLog {
+  claim if succeeds {
+    any read_one(_, _) returned given { identical(result, given) }
+  }
+
   name = file.text()
   read_one(file.path(), withhold) catch e {
     match e {
