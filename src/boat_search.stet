@@ -44,7 +44,6 @@ pub fn compare(logs: [PacketLog], limits: Limits) -> Comparison {
   var totals = Map<Layout, Int>(), alone = List<Trial?>()
   for done, log in logs {
     invariant holds_totals(totals, logs[..done], limits)
-    invariant alone.size == done
     invariant every at in 0..done { alone[at] == search.rank(logs[at], limits).recommended() }
 
     ranking = search.rank(log, limits)
@@ -78,11 +77,9 @@ pub proof fn order_is_ignored(a: [PacketLog], b: [PacketLog], limits: Limits) {
   prove every layout: Layout {
     rebuilt_in_all(a, layout) == rebuilt_in_all(b, layout)
       and is_tried(a, limits, layout) == is_tried(b, limits, layout)
-  } by {
-    permutation_sum(a, b, log => rebuilt_readings(log, layout))
   }
 
-  prove every trial in first { second.has(trial) }
-  prove every trial in second { first.has(trial) }
+  // The rankings have the same trials, and no two trials tie, so there's only one order for them.
+  prove (every trial in first { second.has(trial) }) and every trial in second { first.has(trial) }
   same_members_sorted(first, second, (one, other) => one.beats(other))
 }

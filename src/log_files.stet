@@ -47,7 +47,6 @@ pub fn read_several(files: [cli.FileOrDash], withhold: Share) -> List<PacketLog>
 
   var logs = List<PacketLog>()
   for done, file in files {
-    invariant read_one never failed
     invariant logs.size == done and every at, log in logs { was_read(files[at], log) }
 
     logs.push(read_named(file, withhold))

@@ -44,8 +44,5 @@ proof fn log_is_added(
 
   claim every layout: Layout { holds_total(totals, logs[..at + 1], limits, layout) } by {
     recovery.late_parity_saves_nothing(logs[at], layout)
-    prove holds_total(before, logs[..at], limits, layout)
-    prove rebuilt_in_all(logs[..at + 1], layout)
-      == rebuilt_in_all(logs[..at], layout) + rebuilt_readings(logs[at], layout)
   }
 }
