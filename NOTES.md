@@ -1,7 +1,12 @@
 # Notes
 
 ## Open questions
-None.
+- Is it right that `--max-loss` looks only at each log's learning stretch? The ticket leaves out a
+  log that "lost more than that share of its packets". But if withheld packets counted, they could
+  decide which logs stay in, and so change the layout, against SPEC.md and rules 5, 8 and 12. Those
+  rules were kept, so both the decision and the `loses` column go by the learning stretch. A sensor
+  that only fails in its withheld stretch stays in, and one that's over the limit while learning is
+  left out even if its whole log isn't. The wording, "of the packets", is still the ticket's.
 
 ## Rules that must always hold
 1. The number of readings that a layout is said to save is exactly what a receiver would have
@@ -19,6 +24,10 @@ None.
     would have rebuilt, and no layout within the limits has a larger sum than the recommended one.
 11. The order of the logs changes nothing in a report but the order of the logs' rows.
 12. Nothing in any log's withheld stretch changes the report before its last section.
+13. After `Left out`, the report is word for word what the remaining logs would get by themselves,
+    without `--max-loss`.
+14. No log drops out silently: in a report, each is either counted or listed as left out, and never
+    both.
 
 ## Other rules
 - The sensor sends one reading in every slot. A parity packet is an extra packet in a slot, and
@@ -52,6 +61,8 @@ None.
 - A state's mean stay is the time spent in it, divided by the number of times that it was left.
 - The airtime limit has at most two decimal places, and is compared exactly, so groups of 3 need
   33.34. Printed percentages are rounded to one place.
+- The loss limit is read as the airtime limit is, by its value, so `50.000` is 50. A share that's
+  just over the limit may be rounded to the limit, or below it, under `loses`.
 - In a log's name, the report shows `?` for all that could upset a terminal or a table. Besides the
   control characters, that's U+2028, U+2029, each mark that changes the direction of text, and each
   byte that isn't UTF-8.
