@@ -6,7 +6,7 @@ pub type Delay = Duration where it >= 0s, "can't be negative"
 pub type Hundredths = Decimal(2)
 pub type Percent = Hundredths where it >= 0, "can't be negative"
 
-const hundred_percent_units = 10_000
+pub const hundred_percent_units = 10_000
 
 // `interval` is the length of a slot. `max_airtime` is for parity packets, as a share of readings.
 pub data Limits { interval: Interval, max_delay: Delay, max_airtime: Percent }
