@@ -5,10 +5,11 @@ import ./boat_search { Comparison }
 import ./bursts { Bursts }
 import ./channel { Model, State }
 import ./layout { Layout, Positive }
-import ./limits { Limits }
+import ./limits { Hundredths, Limits }
 import ./packet_log { PacketLog }
 import ./plan { Plan, Share, learning_size, withheld_stretch_is_ignored }
 import ./rhythm { Rhythm }
+import ./roster { LeftOut, LossLimit }
 import ./search { Ranking, Trial }
 
 part boat_report
@@ -59,6 +60,23 @@ fn advice(learning: PacketLog, ranking: Ranking, limits: Limits, top: Positive) 
     + model_section(channel.fit(learning))
     + layouts_section(ranking, learning.lost_count(), limits, top)
     + section("Recommendation", recommendation(ranking, totals_of(learning), limits, "this log"))
+}
+
+// This goes in front of a report, so it ends with a blank line. It's empty if no log is left out.
+pub fn left_out_section(left_out: [LeftOut], max_loss: LossLimit) -> Text {
+  if left_out.is_empty() { return "" }
+
+  var rows: List<List<Text>> = [["log", "loses"]]
+  for log in left_out {
+    rows.push([shown_name(log.name), percent(log.lost, log.packets)])
+  }
+
+  reason = "{counted(left_out.size, "log")} {over_limit(max_loss)}."
+  section("Left out", "{reason}\n{unicode.format_table(rows, [:left, :right])}").trim_start() + "\n"
+}
+
+pub fn over_limit(max_loss: LossLimit) -> Text {
+  "lost more than {shown_limit(max_loss)} of the packets"
 }
 
 fn bursts_section(bursts: Bursts) -> Text {
@@ -145,9 +163,9 @@ fn state_row(name: Str, state: State, share: F64) -> List<Text> {
 }
 
 fn layouts_section(ranking: Ranking, lost: Int, limits: Limits, top: Positive) -> Text {
-  airtime = limits.max_airtime.text().without_trailing_zeros()
+  airtime = shown_limit(limits.max_airtime)
   layouts = counted(ranking.trials.size, "layout")
-  tried = "Tried {layouts} within {limits.max_delay} of delay and {airtime}% extra airtime."
+  tried = "Tried {layouts} within {limits.max_delay} of delay and {airtime} extra airtime."
   shown = ranking.trials.first_items(top).filter(trial => trial.saved > 0)
   if shown.is_empty() { return section("Layouts", tried) }
 
@@ -220,6 +238,8 @@ fn section(title: Str, body: Str) -> Text {
 fn counted(count: Int, noun: Str) -> Text {
   "{count.with_commas()} {noun}{if count == 1 { "" } else { "s" }}"
 }
+
+fn shown_limit(limit: Hundredths) -> Text { "{limit.text().without_trailing_zeros()}%" }
 
 fn percent(part: Int, whole: Int) -> Text {
   require whole > 0

@@ -87,3 +87,27 @@ test "the columns line up under names that aren't ASCII" {
 
     """
 }
+
+test "logs that are left out have their names and shares shown as in the other tables" {
+  left_out = [
+    LeftOut { name: "龍舟", packets: 3, lost: 2 },
+    LeftOut { name: "a\nb\u{1b}c", packets: 1200, lost: 1200 },
+  ]
+  expect left_out_section(left_out, 50) == """
+    Left out
+      2 logs lost more than 50% of the packets.
+      log     loses
+      龍舟    66.7%
+      a?b?c  100.0%
+
+
+    """
+}
+
+test "there's no such section if no log is left out" { expect left_out_section([], 50) == "" }
+
+test "a limit has no zeros at the end of its decimal places" {
+  limits: List<Hundredths> = [0, 0.05, 10, 25.50, 33.33, 100]
+  expect limits.map(limit => shown_limit(limit))
+    == ["0%", "0.05%", "10%", "25.5%", "33.33%", "100%"]
+}
