@@ -3,23 +3,29 @@
 // Reads logs of received and lost packets, and recommends one parity layout for them all.
 import cli
 import io
+import system
 import ./boat_plan { BoatPlan }
 import ./limits { Delay, Interval, Limits, Percent }
 import ./log_files
 import ./log_text
+import ./packet_log { PacketLog }
 import ./plan { Plan, Share }
 import ./report
+import ./roster { LossLimit, Roster }
 
 // Picks the parity layout that would have saved the most readings in a packet-loss log.
 // The log has 1 or . for each received packet, and 0 or x for each lost one.
 // It uses one spelling throughout: either 1 and 0, or . and x (or X).
 // Given several logs, one for each paddle, it picks one layout for the whole boat.
 // The options apply to every log, and no name may be given twice.
+// With --max-loss, a log that lost more than that share of its packets is listed and left out.
+// That limit is from 0 to 100, with at most two decimal places. Withheld packets aren't counted.
 data Options {
   logs: List<cli.FileOrDash>,  // each paddle's log, or standard input for - or none
   interval: Interval,          // the time between readings, such as 10ms
   max_delay: Delay,            // how late a saved reading may be, such as 500ms
   max_airtime: Percent,        // how many parity packets may be sent per 100 readings
+  max_loss: LossLimit?,        // leave out each log that lost more than this, such as 50
   withhold: Share = 25,        // how much of the log's end to keep for the test
   top: Rows = 5,               // how many layouts to list
 }
@@ -31,7 +37,16 @@ Options is cli.Cli {
   interval as "--interval TIME",
   max_delay as "--max-delay TIME",
   max_airtime as "--max-airtime PERCENT",
+  max_loss as "--max-loss PERCENT",
   withhold as "--withhold PERCENT"
+}
+
+type AllLeftOut { max_loss: LossLimit }
+
+AllLeftOut is Shown {
+  fn text(self) -> LogLine {
+    "every log {system.unquoted_line(report.over_limit(@max_loss))}"
+  }
 }
 
 const bad_input: u8 = 2
@@ -114,12 +129,26 @@ fn make_report(options: Options) -> Text {
     max_airtime: options.max_airtime,
   }
 
-  if options.logs.size <= 1 {
-    log = log_files.read_one(options.logs.first()?.path(), options.withhold)
-    return report.write(Plan.make(log, limits, options.withhold), limits, options.top)
+  logs: List<PacketLog> = if options.logs.size <= 1 {
+    [log_files.read_one(options.logs.first()?.path(), options.withhold)]
+  } else {
+    log_files.read_several(options.logs, options.withhold)
   }
 
-  logs = log_files.read_several(options.logs, options.withhold)
-  names = log_files.names_of(options.logs)
-  report.write_boat(BoatPlan.make(logs, limits, options.withhold), names, limits, options.top)
+  names: List<Text> = if options.logs.is_empty() { ["-"] } else { log_files.names_of(options.logs) }
+  max_loss =
+    options.max_loss else return report_on(logs, names, limits, options.withhold, options.top)
+  roster = Roster.make(logs, names, max_loss, options.withhold)
+  if roster.logs.is_empty() { fail AllLeftOut { max_loss } }
+  report.left_out_section(roster.left_out, max_loss)
+    + report_on(roster.logs, roster.names, limits, options.withhold, options.top)
+}
+
+// This isn't given the loss limit or the logs that were left out, so they can't change its words.
+fn report_on(logs: [PacketLog], names: [Text], limits: Limits, withhold: Share, top: Rows) -> Text {
+  if logs is [log] {
+    return report.write(Plan.make(log, limits, withhold), limits, top)
+  }
+
+  report.write_boat(BoatPlan.make(logs, limits, withhold), names, limits, top)
 }

@@ -48,3 +48,4 @@ expect_exit 0 "$PROGRAM" --help
 expect_text out usage
 expect_text out 'one spelling throughout'
 expect_text out 'one layout for the whole boat'
+expect_text out '--max-loss PERCENT'
