@@ -791,13 +791,16 @@ test "the order of the logs only changes the order of their rows" (boat: Boat, s
   })
 }
 
+fn flip_withheld(logs: [List<Bool>]) -> List<List<Bool>> {
+  logs.map(slots => {
+    List.filled_by(slots.size, slot => slots[slot] == (slot < plain_cut(slots, 25)))
+  })
+}
+
 test "turning a boat's withheld stretches inside out only changes the last section" (boat: Boat)
     with scenarios {
   logs = usable_logs(boat)
-  flipped = logs.map(slots => {
-    List.filled_by(slots.size, slot => slots[slot] == (slot < plain_cut(slots, 25)))
-  })
-
+  flipped = flip_withheld(logs)
   with_tool(() => {
     output = run_boat(logs, usual).stdout
     (advice, some(_)) = output.cut_text("Withheld stretches") else panic("there's a report")
@@ -1055,5 +1058,75 @@ test "a log that would be left out is still refused" with scenarios {
     write_file("one.log", "x\n")
     write_file("dead.log", "xxxxxxxx\n")
     expect run_command("{logs} {brief} --max-loss 50") == refusal(message)
+  })
+}
+
+type LimitUnits = Int where 0 <= it <= 10_000
+
+fn max_loss_option(units: LimitUnits) -> Text {
+  "--max-loss {units / 100}.{(units % 100).zero_pad(2)}"
+}
+
+test "each log is listed as left out, or else reported on as if those had never been given" (
+  boat: Boat,
+  limit: LimitUnits,
+) with scenarios {
+  logs = usable_logs(boat)
+  var remaining = "", rows = List<Text>()
+  for seat, slots in logs {
+    cut = plain_cut(slots, 40)
+    lost = plain_lost(slots[..cut])
+    if lost <= cut * limit / 10_000 {
+      remaining.add("seat{seat} ")
+    } else {
+      rows.push("seat{seat} {plain_percent(lost, cut)}")
+    }
+  }
+
+  with_tool(() => {
+    run = run_boat(logs, "{usual} --withhold 40 {max_loss_option(limit)}")
+    if remaining.is_empty() {
+      expect run == refusal("every log lost more than {F64(limit) / 100.0}% of the packets")
+      return
+    }
+
+    alone = run_command("{remaining}{usual} --withhold 40")
+    if rows.is_empty() {
+      expect run == alone
+      return
+    }
+
+    expect run.exit_code == 0 and run.stdout.starts_with("Left out\n  {rows.size} log")
+    expect section_of("\n{run.stdout}", "Left out")[2..] == rows
+    expect run.stdout.cut_text("\n\n").1 == alone.stdout
+  })
+}
+
+test "a sensor that only fails in its withheld stretch still has its say in the layout"
+    with scenarios {
+  command = "a.log b.log {brief} --withhold 50"
+  with_tool(() => {
+    write_file("a.log", strokes(2, 6, 3) + "x".repeat(24))
+    write_file("b.log", "...x....".repeat(6))
+    run = run_command("{command} --max-loss 50")
+    expect run == run_command(command)
+    expect section_of(run.stdout, "Withheld stretches")[3] == "a.log 24 24 0 100.0%"
+
+    without_it = run_command("b.log {brief} --withhold 50").stdout
+    expect section_of(run.stdout, "Recommendation")[0]
+      != section_of(without_it, "Recommendation")[0]
+  })
+}
+
+test "with a loss limit too, the withheld stretches only change the last section" (
+  boat: Boat,
+  limit: LimitUnits,
+) with scenarios {
+  logs = usable_logs(boat)
+  options = "{usual} {max_loss_option(limit)}"
+  with_tool(() => {
+    (run, flipped) = (run_boat(logs, options), run_boat(flip_withheld(logs), options))
+    expect run.exit_code == flipped.exit_code and run.stderr == flipped.stderr
+    expect run.stdout.cut_text("\nWithheld").0 == flipped.stdout.cut_text("\nWithheld").0
   })
 }

@@ -2,7 +2,7 @@
 """Runs the built program, $PROGRAM, on two made-up hours at 500 packets a second.
 
 Its best counts, and a spread of the others, are checked by a loop over the groups. It then plans for
-a boat of twenty such logs.
+a boat of twenty such logs, with and without two faulty sensors.
 """
 import os
 import random
@@ -34,9 +34,9 @@ def saved(log, group, spacing):
     )
 
 
-def plan(log="", names=()):
+def plan(log="", names=(), more_options=()):
     options = "--interval 2ms --max-delay 2s --max-airtime 25 --top 10000".split()
-    command = [os.environ["PROGRAM"], *names, *options]
+    command = [os.environ["PROGRAM"], *names, *options, *more_options]
     run = subprocess.run(command, input=log, capture_output=True, text=True, check=True)
     return run.stdout.replace(",", "")
 
@@ -100,3 +100,15 @@ for name in ["seat1.log", "seat20.log"]:
     stretches = seats[name][: len(learning)], seats[name][len(learning) :]
     counts = [[len(part), part.count("x"), saved(part, group, spacing)] for part in stretches]
     assert [list(map(int, row[:3])) for row in cells[name][1:]] == counts, name
+
+# Two faulty sensors are listed, and change nothing else.
+Path("wet.log").write_text("xxxxxxxxx." * (SLOTS // 10))
+Path("dead.log").write_text("0" * SLOTS)
+assert plan(names=["wet.log", *seats, "dead.log"], more_options=["--max-loss", "50"]) == (
+    "Left out\n"
+    "  2 logs lost more than 50% of the packets.\n"
+    "  log        loses\n"
+    "  wet.log    90.0%\n"
+    "  dead.log  100.0%\n"
+    "\n" + boat
+)
