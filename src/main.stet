@@ -145,8 +145,15 @@ fn make_report(options: Options) -> Text {
 }
 
 // This isn't given the loss limit or the logs that were left out, so they can't change its words.
-fn report_on(logs: [PacketLog], names: [Text], limits: Limits, withhold: Share, top: Rows) -> Text {
-  if logs is [log] {
+fn report_on(
+  take logs: List<PacketLog>,
+  names: [Text],
+  limits: Limits,
+  withhold: Share,
+  top: Rows,
+) -> Text {
+  if logs.size == 1 {
+    log = logs.remove(0)  // Out of the list, it can be freed as soon as it has been cut.
     return report.write(Plan.make(log, limits, withhold), limits, top)
   }
 
