@@ -11,6 +11,38 @@ pub data LeftOut { name: Text, packets: Int, lost: Int }
 // `logs` and `names` are the ones that are counted. Each list is in the order given.
 pub data Roster { logs: List<PacketLog>, names: List<Text>, left_out: List<LeftOut> }
 
+spec fn lost_while_learning(log: PacketLog, withhold: Share) -> Int {
+  range_list(0, learning_size(log.size, withhold)).count(slot => not log.has_packet(slot))
+}
+
+pub spec fn is_over(log: PacketLog, max_loss: LossLimit, withhold: Share) -> Bool {
+  100 * 100 * lost_while_learning(log, withhold)
+    > learning_size(log.size, withhold) * max_loss.units
+}
+
+// Of the first `end` logs, just those within the limit are counted, and just the others are listed.
+pub spec fn Roster.sorts(
+  self,
+  logs: [PacketLog],
+  names: [Text],
+  end: Int,
+  max_loss: LossLimit,
+  withhold: Share,
+) -> Bool {
+  require 0 <= end <= logs.size, names.size == logs.size
+
+  within = range_list(0, end).filter(at => not is_over(logs[at], max_loss, withhold))
+  over = range_list(0, end).filter(at => is_over(logs[at], max_loss, withhold))
+  identical(@logs, logs[..end].filter(log => not is_over(log, max_loss, withhold)))
+    and @names == within.map(at => names[at])
+    and @left_out.size == over.size
+    and every row, at in over {
+      @left_out[row].name == names[at]
+        and @left_out[row].packets == learning_size(logs[at].size, withhold)
+        and @left_out[row].lost == lost_while_learning(logs[at], withhold)
+    }
+}
+
 // A log is judged by its learning stretch alone. If its withheld stretch could get it left out,
 // that stretch could change the layout that's chosen.
 pub fn Roster.make(
@@ -20,11 +52,27 @@ pub fn Roster.make(
   withhold: Share,
 ) -> Roster {
   require names.size == logs.size
+  claim result.sorts(old logs, names, names.size, max_loss, withhold)
+
+  // No log drops out silently, and none is both counted and listed.
+  claim result.logs.size == result.names.size
+  claim every name: Text {
+    result.names.count(counted => counted == name) + result.left_out.count(row => row.name == name)
+      == names.count(given => given == name)
+  }
 
   var roster = Roster { logs: [], names: [], left_out: [] }
   for at, log in take logs {
+    invariant roster.sorts(old logs, names, at, max_loss, withhold)
+    invariant every name: Text {
+      roster.names.count(counted => counted == name)
+          + roster.left_out.count(row => row.name == name)
+        == names[..at].count(given => given == name)
+    }
+
     packets = learning_size(log.size, withhold)
     lost = log.before(packets).lost_count()
+    prove lost == lost_while_learning(log, withhold)
     if lost * hundred_percent_units > packets * max_loss.units {
       roster.left_out.push(LeftOut { name: names[at], packets, lost })
     } else {
