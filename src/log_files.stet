@@ -38,6 +38,7 @@ pub fn read_one(path: Path?, withhold: Share) -> PacketLog {
 pub fn read_several(files: [cli.FileOrDash], withhold: Share) -> List<PacketLog> {
   spec has_repeat = not files.all_distinct(file => file.text())
   claim fails == (has_repeat or read_one failed _)
+  claim if log_text.parse failed _ { fails }
   claim if has_repeat { read_one never called }
   claim if succeeds {
     result.size == files.size and every at, log in result { was_read(files[at], log) }
@@ -56,7 +57,8 @@ pub fn read_several(files: [cli.FileOrDash], withhold: Share) -> List<PacketLog>
 }
 
 spec fn was_read(file: cli.FileOrDash, log: PacketLog) -> Bool {
-  any read_named(named, _) returned given { identical(named, file) and identical(given, log) }
+  (any read_named(named, _) returned given { identical(named, file) and identical(given, log) })
+    and any log_text.parse(_) returned parsed { identical(parsed, log) }
 }
 
 pub fn names_of(files: [cli.FileOrDash]) -> List<Text> { files.map(file => file.text()) }

@@ -61,6 +61,20 @@ spec fn was_asked_for(limits: Limits, withhold: Share) -> Bool {
   }
 }
 
+// These are all the logs that the command line names, as they were read.
+spec fn were_given(logs: [PacketLog], names: [Text], files: [cli.FileOrDash]) -> Bool {
+  if files.size < 2 {
+    logs.size == 1 and any log_text.parse(_) returned given { identical(logs[0], given) }
+  } else {
+    names == files.map(file => file.text())
+      and any log_files.read_several(_, _) returned given { identical(logs, given) }
+  }
+}
+
+spec fn none_remain() -> Bool {
+  any Roster.make(_, _, _, _) returned roster { roster.logs.is_empty() }
+}
+
 fn main() -> u8 {
   // The plan is made from all of the input, with the limits that were asked for.
   claim before log_text.parse(parsed) {
@@ -76,7 +90,7 @@ fn main() -> u8 {
     any Plan.make(_, used, _) returned made { identical(reported, made) and shown == used }
   }
 
-  // So is a boat's, from all the logs that were named.
+  // So is a boat's. All the logs that were named are read.
   claim before log_files.read_several(files, share) {
     files.size >= 2 and any cli.read<Options>(_, _, _, _, _) returned asked {
       identical(files, asked.logs) and share == asked.withhold
@@ -84,33 +98,70 @@ fn main() -> u8 {
   }
 
   claim before BoatPlan.make(planned, used, share) {
-    (any log_files.read_several(_, _) returned given { identical(planned, given) })
-      and was_asked_for(used, share)
+    was_asked_for(used, share) and any cli.read<Options>(_, _, _, _, _) returned asked {
+      if asked.max_loss is none {
+        any log_files.read_several(_, _) returned given { identical(planned, given) }
+      } else {
+        any Roster.make(_, _, _, _) returned roster { identical(planned, roster.logs) }
+      }
+    }
   }
 
   claim before report.write_boat(reported, _, shown, _) {
     any BoatPlan.make(_, used, _) returned made { identical(reported, made) and shown == used }
   }
 
-  // A run that succeeds prints that plan's report and nothing else. A damaged log gets none.
-  claim if result == 0 {
+  // Every log is held to the loss limit, if one was asked for. Those that remain are reported on
+  // just as they would be if they were the only ones given.
+  claim before Roster.make(logs, names, limit, share) {
     any cli.read<Options>(_, _, _, _, _) returned asked {
-      if asked.logs.size < 2 {
-        any report.write(_, _, _) returned written { io.printed() == written.bytes }
+      were_given(logs, names, asked.logs) and asked.max_loss == limit and share == asked.withhold
+    }
+  }
+
+  claim before report.left_out_section(listed, shown) {
+    any Roster.make(_, _, limit, _) returned roster { listed == roster.left_out and shown == limit }
+  }
+
+  claim before report_on(logs, names, used, share, top) {
+    logs.size >= 1
+      and was_asked_for(used, share)
+      and any cli.read<Options>(_, _, _, _, _) returned asked {
+        top == asked.top
+          and if asked.max_loss is none {
+            were_given(logs, names, asked.logs)
+          } else {
+            any Roster.make(_, _, _, _) returned roster {
+              identical(logs, roster.logs) and names == roster.names
+            }
+          }
+      }
+  }
+
+  // A run that succeeds prints any logs that were left out, that plan's report and nothing else. A
+  // damaged log gets none.
+  claim if result == 0 {
+    any report_on(_, _, _, _, _) returned written {
+      if Roster.make never called {
+        io.printed() == written.bytes
       } else {
-        any report.write_boat(_, _, _, _) returned written { io.printed() == written.bytes }
+        any report.left_out_section(_, _) returned listed {
+          io.printed() == listed.bytes + written.bytes
+        }
       }
     }
   }
 
   claim if log_text.parse failed _ { result == 2 and io.with_stdout never called }
   claim if log_files.read_several failed _ { result == 2 and io.with_stdout never called }
+  claim if none_remain() { result == 2 and io.with_stdout never called }
 
   // Any other log gets its report, unless the output is lost. 100 packets leave something to learn
   // from, whatever is withheld. `read_several` says when a boat is refused.
   claim result == 0
     or io.with_stdout failed _
     or log_files.read_several failed _
+    or none_remain()
     or not (any log_text.parse(_) returned given { given.size >= 100 })
 
   options = cli.read<Options>("paddle") catch e { return cli.report(e) }
@@ -152,6 +203,17 @@ fn report_on(
   withhold: Share,
   top: Rows,
 ) -> Text {
+  claim before Plan.make(planned, _, _) {
+    (old logs).size == 1 and identical(planned, (old logs)[0])
+  }
+
+  claim before report.write_boat(_, shown, _, _) { shown == names }
+  claim if (old logs).size == 1 {
+    any report.write(_, _, _) returned written { result == written }
+  } else {
+    any report.write_boat(_, _, _, _) returned written { result == written }
+  }
+
   if logs.size == 1 {
     log = logs.remove(0)  // Out of the list, it can be freed as soon as it has been cut.
     return report.write(Plan.make(log, limits, withhold), limits, top)

@@ -62,8 +62,10 @@ fn advice(learning: PacketLog, ranking: Ranking, limits: Limits, top: Positive) 
     + section("Recommendation", recommendation(ranking, totals_of(learning), limits, "this log"))
 }
 
-// This goes in front of a report, so it ends with a blank line. It's empty if no log is left out.
+// This goes in front of a report, so it ends with a blank line.
 pub fn left_out_section(left_out: [LeftOut], max_loss: LossLimit) -> Text {
+  claim result.is_empty() == left_out.is_empty()
+
   if left_out.is_empty() { return "" }
 
   var rows: List<List<Text>> = [["log", "loses"]]
