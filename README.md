@@ -5,7 +5,7 @@ reads a log of received and lost packets. It measures the bursts, finds the stro
 good-and-bad-state (Gilbert-Elliott) model. It then replays every parity layout within your delay
 and airtime limits, recommends the one that would have saved the most readings, and tests it on a
 stretch of the log that it hasn't seen. Given a log for each paddle, it chooses one layout for
-[the whole boat](#a-whole-boat).
+[the whole boat](#a-whole-boat), and can [leave faulty sensors out](#leaving-faulty-sensors-out).
 
 ## Running it
 
@@ -55,11 +55,12 @@ That prints:
 | `--interval TIME` | The time between readings, which is one *slot*. Required. |
 | `--max-delay TIME` | How late a saved reading may be. Required. |
 | `--max-airtime PERCENT` | How many parity packets may be sent per 100 readings. Required. |
+| `--max-loss PERCENT` | Leave out each log that lost more than this share of its learning stretch, from 0 to 100. By default none is left out. |
 | `--withhold PERCENT` | How much of the log's end is kept for the test, from 1 to 99. It's 25 by default. |
 | `--top N` | How many layouts to list. It's 5 by default. |
 
-The exit code is 0 after a report, 2 for a bad option or log, and 3 if the report couldn't be
-written.
+The exit code is 0 after a report, 2 for a bad option or log or if every log is left out, and 3 if
+the report couldn't be written.
 
 **A log** has one symbol for each slot: `1` or `.` if its packet arrived, and `0`, `x` or `X` if it
 was lost. Blanks and line breaks are ignored, and `#` starts a comment, which runs to the end of
@@ -184,7 +185,7 @@ boat's layout, and have 0 saved if the advice is "No parity". `missing` is the s
 packets that were lost and not saved. Rows are in the order given, and a name has `?` for each
 control character.
 
-**Refusals** have exit code 2 and no report, and no log is ever skipped.
+**Refusals** have exit code 2 and no report, so a bad log is never skipped.
 - A name that's given twice is refused before any log is read. Names are compared as text, so
   `a.log` and `./a.log` count as two paddles.
 - Otherwise the first log that can't be read, is damaged or is too short is refused by name, as in
@@ -192,6 +193,30 @@ control character.
 
 **Speed.** Twenty logs of two hours, with a reading every 2ms and a delay limit of 2s, take about
 30 MB, and less time than running them one by one, since no model is fitted.
+
+## Leaving faulty sensors out
+
+A faulty sensor spoils the boat's figures. `--max-loss` leaves out each log that lost more than that
+share of its packets. With `--max-loss 25`, the report for the boat above begins:
+
+    Left out
+      1 log lost more than 25% of the packets.
+      log                 loses
+      examples/seat3.log  27.1%
+
+    Learning from the first 4,500 packets of 2 logs, with 692 lost (15.4%).
+
+After `Left out`, it's word for word what the remaining logs would get by themselves, which is the
+report for a single log if just one remains. If no log is over the limit, the option changes nothing.
+
+- **The limit** is from 0 to 100, with at most two decimal places, and is compared exactly. A log
+  right at the limit stays in, and one packet in three is over 33.33, though it's shown as 33.3%.
+- **Only the learning stretch is judged,** and `loses` is that stretch's share. Otherwise a withheld
+  stretch could change the layout, by getting its log left out. So a sensor that only fails in its
+  withheld stretch stays in, and its losses show in the report's last section.
+- **Refusals** stand, even for a log that would be left out, since every log is read first. If all
+  the logs are over the limit, or the only one is, there's no report, the exit code is 2, and the
+  message is `paddle: every log lost more than 25% of the packets`.
 
 ## What's proved
 
@@ -216,7 +241,7 @@ control character.
   word, up to its last section. That section finds no rate and chooses no layout.
 - **The command.** A run that gives a report prints just the one for all of the input that it read,
   with the limits and the withheld share that its options hold. Once a log of 100 packets or more
-  has been read, that log is never refused.
+  has been read, that log is never refused. `--max-loss` changes those only as said below.
 
 For a boat:
 - **The totals.** Each log is cut as it would be alone. Each layout's count is exactly the sum of
@@ -228,9 +253,20 @@ For a boat:
 - **The logs' order** changes neither the ranking nor any log's own layout or counts.
 - **The withheld stretches.** Two boats that differ only in which packets their withheld stretches
   lost get the same report, word for word, up to its last section.
-- **No log is skipped.** The plan has one for each name, in order. A boat is refused, with exit code
-  2 and no report, just when a name repeats or one of its logs is refused. If a name repeats, no log
-  is read.
+- **No log is skipped.** One is read for each name, in order, and without `--max-loss` the plan has
+  them all. A boat is refused, with exit code 2 and no report, just when a name repeats, one of its
+  logs is refused or they're all left out. If a name repeats, no log is read.
+
+With `--max-loss`:
+- **The limit.** Just the logs whose learning stretches lost more than that share are left out. If
+  that's all of them, the exit code is 2 and there's no report.
+- **No log drops out silently.** Each is either counted or on the list that `Left out` is written
+  from, and never both. That list has the right names and exact counts, in the order given, and the
+  section is printed just when the list isn't empty.
+- **The rest of the report** is written by the function that writes a whole one without the option,
+  from just the remaining logs, their names and the other options.
+- **The withheld stretches** change neither that list nor which logs remain, and the logs' order
+  doesn't change which remain.
 
 The proofs of the counts, the limits, the choice and the order, for one log or a boat, stop at the
 numbers that the report is given, and don't cover how it words them. Reading the symbols is proved
@@ -250,6 +286,8 @@ log's format from src/log_text.stet. `stet prove --list-claims` lists them.
 - A boat's report: putting each name on its row, adding up the other totals, and that another order
   of the logs only moves their rows. For twenty logs of two hours, the built program's rows under
   `Each paddle alone` are compared with separate runs.
+- The wording of `Left out`. For generated boats and limits, its rows are compared with a plain
+  count, and the rest of the report with a separate run on the remaining logs.
 - Which name a boat's refusal gives.
 - The burst lengths, against a plain count.
 - The rhythm and the model, which are estimates. They're tested on made-up logs whose true values

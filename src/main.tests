@@ -1130,3 +1130,21 @@ test "with a loss limit too, the withheld stretches only change the last section
     expect run.stdout.cut_text("\nWithheld").0 == flipped.stdout.cut_text("\nWithheld").0
   })
 }
+
+test "the faulty sensor in the README" with scenarios {
+  logs = "examples/seat1.log examples/seat2.log examples/seat3.log"
+  beginning = """
+    Left out
+      1 log lost more than 25% of the packets.
+      log                 loses
+      examples/seat3.log  27.1%
+
+    Learning from the first 4,500 packets of 2 logs, with 692 lost (15.4%).
+
+    """
+  with_tool(() => {
+    for (name, contents) in example_logs { write_file("examples/{name}", contents) }
+    run = run_command("{logs} --interval 20ms --max-delay 1s --max-airtime 25 --max-loss 25")
+    expect run.stdout.starts_with(beginning)
+  })
+}
