@@ -137,6 +137,4 @@ pub proof fn order_is_ignored(
     Roster.make(a, a_names, max_loss, withhold).logs,
     Roster.make(b, b_names, max_loss, withhold).logs,
   )
-
-  permutation_filter(a, b, log => not is_over(log, max_loss, withhold))
 }
