@@ -207,7 +207,7 @@ share of its packets. With `--max-loss 25`, the report for the boat above begins
     Learning from the first 4,500 packets of 2 logs, with 692 lost (15.4%).
 
 After `Left out`, it's word for word what the remaining logs would get by themselves, which is the
-report for a single log if just one remains. If no log is over the limit, the option changes nothing.
+report for a single log if just one remains. If no log is over the limit, nothing changes.
 
 - **The limit** is from 0 to 100, with at most two decimal places, and is compared exactly. A log
   right at the limit stays in, and one packet in three is over 33.33, though it's shown as 33.3%.
