@@ -220,6 +220,8 @@ report for a single log if just one remains. If no log is over the limit, nothin
 
 ## What's proved
 
+A log's *learning stretch* is all of it before the withheld stretch.
+
 - **The log.** A log with anything but the symbols, blanks and comments above, with packets in both
   spellings, or with an unusual line break anywhere, is refused, with exit code 2 and no report. Any
   other is read packet for packet. A refusal is for the earliest damaged byte, and has the right
@@ -232,16 +234,16 @@ report for a single log if just one remains. If no log is over the limit, nothin
 - **The limits.** With any layout that's tried, each reading's parity packet is due within the delay
   limit. The parity packets sent since the start are never over the airtime limit.
 - **The choice.** No layout within the limits would have saved more of the learning stretch than the
-  chosen one, and none is chosen just when none would have saved anything. Every allowed layout is
-  tried once, unless its first parity packet would be due after that stretch's end.
+  chosen one. A layout is chosen if, and only if, one would have saved a reading. Every allowed
+  layout is tried once, unless its first parity packet would be due after that stretch's end.
 - **The order.** The whole ranking goes by most readings saved, then least airtime, and then least
   delay. The chosen layout is its first.
 - **The withheld stretch.** The two stretches are the log's start and the rest of it, slot for slot.
   Two logs of the same length that differ only in the withheld stretch get the same report, word for
   word, up to its last section. That section finds no rate and chooses no layout.
-- **The command.** A run that gives a report prints just the one for all of the input that it read,
-  with the limits and the withheld share that its options hold. Once a log of 100 packets or more
-  has been read, that log is never refused. `--max-loss` changes those only as said below.
+- **The command.** The report is for all of the log that was read, with the limits and the withheld
+  share from the options, and nothing else is printed with it. A readable log of 100 packets or more
+  is never refused, unless `--max-loss` leaves it out.
 
 For a boat:
 - **The totals.** Each log is cut as it would be alone. Each layout's count is exactly the sum of
@@ -253,25 +255,28 @@ For a boat:
 - **The logs' order** changes neither the ranking nor any log's own layout or counts.
 - **The withheld stretches.** Two boats that differ only in which packets their withheld stretches
   lost get the same report, word for word, up to its last section.
-- **No log is skipped.** One is read for each name, in order, and without `--max-loss` the plan has
-  them all. A boat is refused, with exit code 2 and no report, just when a name repeats, one of its
-  logs is refused or they're all left out. If a name repeats, no log is read.
+- **No log is skipped.** One is read for each name, in order, and without `--max-loss` they all
+  count.
+- **Refusals.** A boat is refused, with exit code 2 and no report, if a name repeats, one of its logs
+  is refused or they're all left out. If a name repeats, no log is read. With valid options, and a
+  log of 100 packets or more, a boat is refused for no other reason.
 
 With `--max-loss`:
 - **The limit.** Just the logs whose learning stretches lost more than that share are left out. If
   that's all of them, the exit code is 2 and there's no report.
-- **No log drops out silently.** Each is either counted or on the list that `Left out` is written
-  from, and never both. That list has the right names and exact counts, in the order given, and the
-  section is printed just when the list isn't empty.
-- **The rest of the report** is written by the function that writes a whole one without the option,
-  from just the remaining logs, their names and the other options.
-- **The withheld stretches** change neither that list nor which logs remain, and the logs' order
-  doesn't change which remain.
+- **No log drops out silently.** Each is either counted or listed as left out, and never both. The
+  list has the right names and exact counts, in the order given. A report has a `Left out` section
+  if, and only if, a log was left out.
+- **The rest of the report** is made in the same way as a report without the option, from just the
+  remaining logs, their names and the other options.
+- **The withheld stretches.** Which packets they lost changes neither that list nor which logs
+  remain.
+- **The logs' order** doesn't change which remain.
 
-The proofs of the counts, the limits, the choice and the order, for one log or a boat, stop at the
-numbers that the report is given, and don't cover how it words them. Reading the symbols is proved
-to finish without a crash. The other proofs are about runs that finish, and indexes and arithmetic
-that aren't proved safe are checked at run time.
+The proofs about counts, limits, rankings and lists stop at the numbers and names that the report is
+given. That it prints them correctly, with a row for each log that's counted or left out, is only
+tested. Reading the symbols is proved to finish without a crash. The other proofs are about runs
+that finish, and indexes and arithmetic that aren't proved safe are checked at run time.
 
 The claims take the rule for saving a reading from src/recovery.stet and src/layout.stet, and the
 log's format from src/log_text.stet. `stet prove --list-claims` lists them.
@@ -286,8 +291,8 @@ log's format from src/log_text.stet. `stet prove --list-claims` lists them.
 - A boat's report: putting each name on its row, adding up the other totals, and that another order
   of the logs only moves their rows. For twenty logs of two hours, the built program's rows under
   `Each paddle alone` are compared with separate runs.
-- The wording of `Left out`. For generated boats and limits, its rows are compared with a plain
-  count, and the rest of the report with a separate run on the remaining logs.
+- The rows and wording of `Left out`. For generated boats and limits, its rows are compared with a
+  plain count, and the rest of the report with a separate run on the remaining logs.
 - Which name a boat's refusal gives.
 - The burst lengths, against a plain count.
 - The rhythm and the model, which are estimates. They're tested on made-up logs whose true values
