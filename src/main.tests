@@ -52,6 +52,15 @@ test "a log is refused at its first packet in the other spelling" with scenarios
   })
 }
 
+const columns = "a tab between packets: give each paddle's column as a log of its own"
+
+test "a spreadsheet with a column for each paddle is refused" with scenarios {
+  input = "1\t1\r\n0\t1\r\n1\t1\r\n1\t0\r\n1\t1\r\n1\t1\r\n0\t1\r\n1\t1\r\n"
+  with_tool(() => {
+    expect run_command(usual, input: input) == refusal("line 1, column 3: {columns}")
+  })
+}
+
 test "a comment that ends with an unusual line break is refused" with scenarios {
   (input, place) = each(
     ("..x.....\n# turn\u{2028}xxxx..x.\n", "line 2, column 7"),
@@ -67,6 +76,7 @@ test "the same packets get the same report, whatever their spelling and comments
   input = each(
     "# Åsa, 龍舟, box 2… x.x\n1011 1101\n1111 0111 # max. rate\n",
     "# firmware 1.0\n.x.. ..X.\n.... x... # 10 strokes\n",
+    "# seat\t1\t0\n\t1011 1101\t\r\t\t1111 0111\t# 1\t0\n",
   )
   expected = """
     Learning from the first 12 packets (240ms), with 2 lost (16.7%).
@@ -677,6 +687,7 @@ test "the first of a boat's logs that can't be used is refused by name" with sce
     ("a.log gone.log b.log", "", "\"gone.log\": no such file or folder"),
     ("a.log one.log c.log", "", "\"one.log\": {too_short}"),
     ("a.log c.log one.log", "", "\"c.log\": line 1, column 2: {mixed}"),
+    ("a.log d.log", "", "\"d.log\": line 2, column 7: {columns}"),
     ("a.log -", "..?", "\"-\": line 1, column 3: {unknown_symbol}"),
     ("- gone.log", "", "\"-\": {too_short}"),
   )
@@ -684,6 +695,7 @@ test "the first of a boat's logs that can't be used is refused by name" with sce
     write_file("a.log", "..x.....\n")
     write_file("b.log", "1101\n11?1\n")
     write_file("c.log", "1.0\n")
+    write_file("d.log", "..x.....\t\n\t.. \t x.\n..?.\n")
     write_file("one.log", "1\n")
     expect run_command("{logs} {usual}", input: input) == refusal(message)
   })
