@@ -15,6 +15,7 @@ pub table Problem    | message: LogLine {
   unknown_symbol     | "expected 1 or . for a received packet, or 0 or x for a lost one"
   mixed_spellings    | "mixed spellings: use only 1 and 0, or only . and x"
   unusual_line_break | "unusual line break: end each line with LF, CR LF or CR"
+  several_columns    | "a tab between packets: give each paddle's column as a log of its own"
 }
 
 // The line and the column count from 1.
@@ -64,10 +65,27 @@ spec fn spelling_at(text: [u8], at: Int) -> Spelling? {
   }
 }
 
-// A packet is only understood if it's spelled like every packet before it.
+spec fn is_spelled_like_earlier_packets(text: [u8], at: Int) -> Bool {
+  every earlier in 0..at {
+    spelling_at(text, earlier) is none or spelling_at(text, earlier) == spelling_at(text, at)
+  }
+}
+
+// Whether there's a packet before this byte, on its line.
+spec fn follows_packet(text: [u8], at: Int) -> Bool {
+  if not 0 < at <= text.size or is_line_break(text, at - 1) { return false }
+  spelling_at(text, at - 1) is not none or follows_packet(text, at - 1)
+}
+
+// Whether there's a packet and then a tab before this byte, on its line.
+spec fn is_in_later_column(text: [u8], at: Int) -> Bool {
+  if not 0 < at <= text.size or is_line_break(text, at - 1) { return false }
+  (text[at - 1] == '\t' and follows_packet(text, at - 1)) or is_in_later_column(text, at - 1)
+}
+
 spec fn is_understood(text: [u8], at: Int) -> Bool {
-  if spelling_at(text, at) is some(spelling) {
-    every earlier in 0..at { (spelling_at(text, earlier) else spelling) == spelling }
+  if spelling_at(text, at) is not none {
+    is_spelled_like_earlier_packets(text, at) and not is_in_later_column(text, at)
   } else {
     is_comment(text, at) or text.get(at) is some(' ' | '\t' | '\r' | '\n')
   }
@@ -76,7 +94,8 @@ spec fn is_understood(text: [u8], at: Int) -> Bool {
 // What's wrong with a byte that isn't understood.
 spec fn problem_at(text: [u8], at: Int) -> Problem {
   if is_unusual_line_break(text, at) { return :unusual_line_break }
-  if spelling_at(text, at) is none { :unknown_symbol } else { :mixed_spellings }
+  if spelling_at(text, at) is none { return :unknown_symbol }
+  if is_spelled_like_earlier_packets(text, at) { :several_columns } else { :mixed_spellings }
 }
 
 // The packets in the bytes before `end`, with true for each that arrived.
