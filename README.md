@@ -68,9 +68,13 @@ its line. A line ends with LF, CR LF or CR. A byte order mark at the start is sk
 - A log uses one spelling throughout: either `1` and `0`, or `.`, `x` and `X`. Its first packet
   settles which, and comments don't count. It's refused at the first packet in the other spelling,
   so have a spreadsheet export `1` and `0`, and not `1.0` and `0.0`.
+- A log is one paddle's. A packet is refused if there's a tab between it and the packet before it on
+  its line, so give each of a spreadsheet's columns as a log of its own. Other tabs are ignored.
+  Columns that are parted by spaces alone can't be told from one spaced log, and are read as one.
 - A vertical tab, a form feed, or U+0085, U+2028 or U+2029 in UTF-8, is refused as an unusual line
   break, even in a comment. A comment may hold anything else, including bytes that aren't UTF-8.
-- A refusal gives the line and column of the earliest damage. Columns count bytes.
+- A refusal gives the line and column of the earliest damage. Columns count bytes. A packet that's
+  both after such a tab and in the other spelling is refused for its spelling.
 
 **A layout** has a group size and a spacing. A group's readings are `spacing` slots apart, and its
 parity packet, their XOR, goes out as an extra packet `spacing` slots after the last of them. With
@@ -223,9 +227,9 @@ report for a single log if just one remains. If no log is over the limit, nothin
 A log's *learning stretch* is all of it before the withheld stretch.
 
 - **The log.** A log with anything but the symbols, blanks and comments above, with packets in both
-  spellings, or with an unusual line break anywhere, is refused, with exit code 2 and no report. Any
-  other is read packet for packet. A refusal is for the earliest damaged byte, and has the right
-  reason.
+  spellings, with a tab between two packets on a line, or with an unusual line break anywhere, is
+  refused, with exit code 2 and no report. Any other is read packet for packet. A refusal is for the
+  earliest damaged byte, and has the right reason.
 - **The spelling.** Two readable logs with the same packets are identical once they've been read, so
   their spelling can't change the report.
 - **The counts.** Each layout's count, and the withheld stretch's, is exactly the number of lost

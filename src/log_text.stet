@@ -5,7 +5,8 @@
 //   #             the rest of the line is a comment
 //
 // A log's packets are either all digits or all marks. Spaces, tabs, LF and CR mean nothing, and any
-// other line break is refused, even in a comment.
+// other line break is refused, even in a comment. So is a packet that a tab parts from the one
+// before it on its line, since that's how a spreadsheet writes a column for each paddle.
 import ./masks { is_set }
 import ./packet_log { PacketLog }
 
@@ -29,7 +30,7 @@ type Spelling = digits | marks
 
 const byte_order_mark = "\u{feff}"
 const packet_symbols = ascii_set("1.0xX")
-const blanks = ascii_set(" \t\r\n")
+const line_breaks = ascii_set("\r\n")
 
 // These spec functions give the format again, a byte at a time, and share nothing with `parse`.
 spec fn without_mark(file: [u8]) -> [u8] {
@@ -141,7 +142,7 @@ pub fn parse(file: [u8]) -> PacketLog {
   // Reading stops here, even in a comment. It's refused last, so that earlier damage is named.
   end = find_unusual_line_break_or_end(text)
   var words = List<u64>(), word = u64(0), size: Size = 0, at = 0
-  var first_spelling = Spelling.digits
+  var first_spelling = Spelling.digits, line_has_packet = false, is_past_first_column = false
   spec var first = 0
   prove text == body
   while at < end {
@@ -153,6 +154,16 @@ pub fn parse(file: [u8]) -> PacketLog {
         or (size > 0 and spelling_at(text, earlier) == first_spelling)
     }
 
+    invariant every earlier in 0..at {
+      spelling_at(text, earlier) is none or not is_in_later_column(text, earlier)
+    }
+
+    // A comment's tabs aren't seen, but its line ends before they could matter.
+    invariant at == end
+      or is_line_break(text, at)
+      or (line_has_packet == follows_packet(text, at)
+        and is_past_first_column == is_in_later_column(text, at))
+
     symbol = text[at]
     if packet_symbols.has(symbol) {
       spelling: Spelling = if symbol.is_digit() { :digits } else { :marks }
@@ -162,12 +173,21 @@ pub fn parse(file: [u8]) -> PacketLog {
       }
 
       if spelling != first_spelling { fail damage_after(text[..at], :mixed_spellings) }
+      if is_past_first_column { fail damage_after(text[..at], :several_columns) }
+      line_has_packet = true
       proof packet_is_added(words, word, packets(text, at), symbol is '1' | '.')
       word |= u64(Int((symbol == '1') | (symbol == '.'))) << (size % 64)
       size += 1
       if size % 64 == 0 { words.push(replace(edit word, 0)) }
       at += 1
-    } else if blanks.has(symbol) {
+    } else if line_breaks.has(symbol) {
+      line_has_packet = false
+      is_past_first_column = false
+      at += 1
+    } else if symbol == '\t' {
+      if line_has_packet { is_past_first_column = true }
+      at += 1
+    } else if symbol == ' ' {
       at += 1
     } else if symbol == '#' {
       proof comment_is_skipped(text, at, end_of_comment(text[..end], at))
@@ -192,8 +212,6 @@ pub proof fn spelling_leaves_no_trace(a: [u8], b: [u8]) {
     packet_log.same_slots_are_identical(log_a, log_b)
   }
 }
-
-const line_breaks = ascii_set("\r\n")
 
 // A lone CR ends a comment too, or a file with those line breaks would quietly lose its packets.
 fn end_of_comment(text: [u8], start: Int) -> Int {

@@ -2,7 +2,7 @@ import ./samples { Recipe, text_of, unpack }
 
 test "either spelling is read, and blanks and comments aren't packets" {
   log = parse(
-    each("# max. ångström\r\n1 0\t10 # 11.x\n01#", "# seat 10, ångström\r\n. x\t.x # 1111\nX.#")
+    each("# max. ångström\r\n\t1 0 10 # 11.x\n01#", "# seat 10, ångström\r\n. x .x\t# 1111\nX.#")
   )
   expect unpack(log) == [true, false, true, false, false, true]
   expect log.lost_count() == 3
@@ -17,6 +17,22 @@ test "the first packet settles the spelling, however long the log is" {
     column: count + 1,
     problem: :mixed_spellings,
   }
+}
+
+test "a tab anywhere between two packets on a line is refused, at the second" {
+  (earlier, line) = each(("", 1), ("1\t\n", 2))
+  start = each("1", "\t1", "1 0") + each("\t", "\t\t", " \t", "\t ", " \t ")
+  column = start.size + 1
+  expect parse("{earlier}{start}0\t1") fails Damage { line, column, problem: :several_columns }
+}
+
+test "other tabs are ignored" {
+  text = ["\t1 0\t", "\t", " \t 1\t#\t1\t0", "0 #\t", "1\t"].join(each("\n", "\r\n", "\r"))
+  expect unpack(parse(text)) == [true, false, true, false, true]
+}
+
+test "a packet in a later column and the other spelling is refused for its spelling" {
+  expect parse("1\tx") fails Damage { line: 1, column: 3, problem: :mixed_spellings }
 }
 
 test "a byte order mark is skipped, and a lone CR ends a comment" {
@@ -60,10 +76,12 @@ test "of several kinds of damage, the earliest is named" {
     ("?", Problem.unknown_symbol),
     ("x", Problem.mixed_spellings),
     ("\u{2029}", Problem.unusual_line_break),
+    ("0", Problem.several_columns),
   ]
   (first, problem) = each(damages)
   later = each(" ", " # ", "\n") + each(damages).0
-  text = ["\u{feff}10", "# x", "1 {first}{later}"].join(each("\n", "\r\n", "\r"))
+  gap = if problem is :several_columns { "\t" } else { each(" ", "\t") }
+  text = ["\u{feff}10", "# x", "1{gap}{first}{later}"].join(each("\n", "\r\n", "\r"))
   expect parse(text) fails Damage { line: 3, column: 3, problem }
 }
 
