@@ -3,6 +3,7 @@ import random
 import shlex
 import server/scenarios { CommandResult, run_command, write_file }
 import ./plain_radio { transmit }
+import ./random_logs
 import ./samples { Recipe, text_of, unpack }
 
 const usual = "--interval 10ms --max-delay 120ms --max-airtime 34"
@@ -414,6 +415,13 @@ test "random bursts show no rate" with scenarios {
     }
 
     expect rhythm_line(log) == "None found, in strokes of 250ms to 4s."
+  })
+}
+
+test "stray losses in a long rest don't replace the rate that was paddled" with scenarios {
+  with_tool(() => {
+    expect rhythm_line(strokes(15, 35, 30) + random_logs.stray_losses())
+      == "60.0 strokes a minute: one every 50.0 slots (1.00s), with a correlation of 0.48."
   })
 }
 

@@ -1,0 +1,32 @@
+// Logs of random losses in which chance once passed for a stroke, with a reading every 20ms.
+
+// Ten minutes that lose 2%. These are the numbers of arrivals between one loss and the next.
+const stray_gaps: List<Int> = [
+  54, 134, 133, 1, 14, 104, 93, 23, 4, 76, 238, 93, 45, 7, 59, 95, 54, 10, 0, 8, 5, 51, 52, 29, 6,
+  9, 19, 22, 183, 48, 63, 75, 37, 6, 2, 22, 3, 5, 72, 49, 6, 49, 124, 112, 28, 65, 43, 2, 178, 38,
+  33, 7, 45, 117, 12, 39, 92, 170, 30, 69, 25, 71, 7, 74, 71, 6, 41, 77, 20, 46, 37, 3, 28, 3, 14,
+  213, 44, 2, 61, 62, 5, 4, 19, 40, 13, 13, 2, 11, 0, 34, 37, 2, 20, 51, 12, 11, 15, 12, 40, 41, 8,
+  3, 103, 8, 42, 52, 49, 73, 105, 33, 96, 68, 10, 82, 59, 132, 24, 3, 51, 5, 130, 50, 39, 21, 92,
+  26, 39, 61, 34, 25, 18, 70, 29, 23, 27, 21, 34, 5, 20, 62, 3, 120, 24, 137, 41, 21, 3, 50, 30, 55,
+  54, 73, 79, 26, 26, 13, 49, 87, 14, 1, 5, 116, 33, 18, 0, 68, 41, 175, 101, 56, 0, 30, 25, 103,
+  16, 58, 186, 8, 143, 38, 28, 69, 73, 58, 1, 62, 42, 16, 5, 156, 39, 8, 149, 2, 4, 7, 98, 51, 12,
+  1, 10, 46, 12, 24, 35, 39, 103, 15, 57, 66, 67, 41, 140, 74, 13, 121, 58, 105, 40, 115, 21, 31,
+  11, 10, 24, 7, 10, 6, 10, 10, 4, 19, 28, 17, 46, 19, 23, 27, 30, 29, 15, 42, 16, 55, 58, 100, 4,
+  2, 58, 3, 4, 9, 47, 3, 25, 10, 5, 81, 4, 54, 151, 157, 76, 11, 94, 188, 23, 2, 28, 11, 104, 48, 1,
+  11, 31, 102, 78, 69, 7, 94, 6, 60, 9, 33, 12, 24, 1, 49, 17, 18, 27, 37, 68, 167, 44, 5, 5, 28, 6,
+  16, 132, 172, 32, 14, 34, 61, 145, 46, 24, 20, 194, 2, 32, 107, 10, 25, 105, 24, 25, 105, 25, 50,
+  28, 0, 19, 99, 61, 149, 8, 163, 30, 214, 12, 21, 27, 1, 78, 149, 63, 48, 16, 68, 11, 68, 157, 57,
+  46, 23, 5, 96, 6, 47, 78, 8, 28, 39, 64, 25, 18, 83, 110, 29, 79, 15, 3, 1, 13, 8, 49, 21, 25, 72,
+  31, 3, 55, 36, 21, 23, 66, 59, 20, 160, 152, 8, 40, 16, 19, 103, 171, 34, 5, 8, 13, 113, 91, 37,
+  6, 98, 12, 54, 50, 211, 75, 48, 54, 5, 53, 25, 51, 150, 108, 6, 15, 25, 43, 161, 11, 18, 14, 9,
+  38, 14, 110, 20, 16, 58, 67, 72, 81, 5, 2, 58, 84, 91, 50, 1, 49, 31, 37, 24, 33, 54, 10, 84, 9,
+  35, 18, 9, 12, 20, 152, 83, 6, 123, 26, 26, 73, 38, 160, 66, 45, 109, 54, 42, 39, 80, 194, 90, 17,
+  18, 28, 76, 86, 6, 24, 52, 22, 15, 93, 14, 29, 56, 54, 111, 107, 38, 1, 71, 2, 216, 21, 17, 69,
+  68, 18, 36, 4, 86, 38, 20, 64, 78, 40, 52, 42, 13, 75, 49, 59, 123, 28, 34, 92, 90, 15, 12, 65,
+  98, 15, 5, 123, 68, 15, 21, 137, 121, 124, 76, 0, 60, 36, 11, 0, 4, 245, 6, 13, 77, 2, 68, 8, 37,
+  14, 65, 11, 67, 14, 74, 92, 20, 16, 81, 126, 23, 71, 118, 28, 16, 10, 44, 41, 25, 91, 14, 5, 86,
+  80, 12, 0, 44, 56, 67, 27, 42, 50, 6, 25, 31, 14, 0, 39, 295, 5, 18, 62, 28, 18, 139, 71, 21, 81,
+  53, 127, 4, 19, 84, 78, 28, 90, 37, 95, 17,
+]
+
+pub fn stray_losses() -> Text { stray_gaps.map(gap => ".".repeat(gap)).join("x") }
