@@ -36,6 +36,14 @@ pub fn Practice.rest(edit self, time: Int, loss: F64) {
   for _ in 0..time { @slots.push(not @rng.chance(loss)) }
 }
 
+// Adds a rest in which each `length` slots are lost together, or not, by their own throw of the
+// dice. The style says how many packets get through a dropout, and how many others stray.
+pub fn Practice.drop_out(edit self, time: Int, length: Int, chance: F64, style: Style = clean) {
+  for _ in 0..time / length {
+    @rest(length, if @rng.chance(chance) { style.loss_under } else { style.loss_in_air })
+  }
+}
+
 // Adds two to seven pieces of 30 to 90 seconds, each at one of the periods. After some there's a
 // rest, in or out of the water. `second` is in slots.
 pub fn Practice.paddle_pieces(edit self, periods: [F64], second: Int, style: Style) {

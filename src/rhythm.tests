@@ -200,6 +200,19 @@ test "minutes of random bursts have no rhythm, and count for no rate" {
   expect shows_a_leading_rate(practice, 50, 0.03)
 }
 
+// The rest lasts an hour, and each of its kinds is a dropout's length and its chance.
+test "no long rest's random losses outweigh 30 seconds of paddling" {
+  set_time_limit(120s)
+  (length, chance) = each((1, 0.02), (2, 0.02), (3, 0.01), (10, 0.3), (25, 0.3))
+  var practice = Practice.new(each(0..20))
+  period = F64(28 + practice.rng.below(48))
+  start = practice.rng.below(180_000)
+  practice.drop_out(start, length, chance)
+  practice.paddle(period, 1500, each(clean, uneven))
+  practice.drop_out(180_000 - start, length, chance)
+  expect shows_a_leading_rate(practice, 50, 0.03)
+}
+
 test "any log, at any interval, has a rate in range or none" (
   recipe: Recipe,
   millis: u16,
