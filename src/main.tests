@@ -343,9 +343,9 @@ fn strokes(dip: Int, air: Int, count: Int) -> Text {
   ("x".repeat(dip) + ".".repeat(air)).repeat(count)
 }
 
-fn rhythm_line(log: Str, withhold: Int = 25) -> Text {
+fn rhythm_line(log: Str, withhold: Int = 25, interval: Duration = 20ms) -> Text {
   run = run_command(
-    "--interval 20ms --max-delay 1s --max-airtime 25 --withhold {withhold}",
+    "--interval {interval} --max-delay 1s --max-airtime 25 --withhold {withhold}",
     input: log,
   )
   (_, some(rest)) = run.stdout.cut_text("\nRhythm\n  ") else panic("there's a section on rhythm")
@@ -415,6 +415,20 @@ test "random bursts show no rate" with scenarios {
     }
 
     expect rhythm_line(log) == "None found, in strokes of 250ms to 4s."
+  })
+}
+
+test "nor do random dropouts of half a second" with scenarios {
+  with_tool(() => {
+    expect rhythm_line(random_logs.half_second_dropouts())
+      == "None found, in strokes of 250ms to 4s."
+  })
+}
+
+test "nor do single losses at random gaps" with scenarios {
+  with_tool(() => {
+    expect rhythm_line(random_logs.single_losses(), interval: 200ms)
+      == "None found, in strokes of 250ms to 4s."
   })
 }
 

@@ -1,6 +1,6 @@
-// Logs of random losses in which chance once passed for a stroke, with a reading every 20ms.
+// Logs of random losses in which chance once passed for a stroke.
 
-// Ten minutes that lose 2%. These are the numbers of arrivals between one loss and the next.
+// Ten minutes at 20ms that lose 2%. These are the numbers of arrivals from one loss to the next.
 const stray_gaps: List<Int> = [
   54, 134, 133, 1, 14, 104, 93, 23, 4, 76, 238, 93, 45, 7, 59, 95, 54, 10, 0, 8, 5, 51, 52, 29, 6,
   9, 19, 22, 183, 48, 63, 75, 37, 6, 2, 22, 3, 5, 72, 49, 6, 49, 124, 112, 28, 65, 43, 2, 178, 38,
@@ -30,3 +30,55 @@ const stray_gaps: List<Int> = [
 ]
 
 pub fn stray_losses() -> Text { stray_gaps.map(gap => ".".repeat(gap)).join("x") }
+
+// Ten minutes at 20ms, with one symbol for each half second.
+const half_seconds = """
+  .x.x.x....x..xxx...x..x..x..........xxx...x..xxx.....x..x......x...x.....xx..x...xx......xxx....
+  ........x....xx.........xx..x....xx.......x.x.......x..x..x.......xxx.x...x.x.....xx.x..........
+  ....x.x..x....x........x......xx........x..x..x..x.xx....................xxx.x.x..xxx.xx..x.....
+  .....x.x..........x.....x..x.x....x..xx....x.x.......x.......x.x..x...xxx.x...........x..x.xx..x
+  ..x......x.x........xx.......xx.xxx.xx.x....x...x.............x......xxx.......x.....xx.x.xx...x
+  x...x......x...x.....xxx.....x......xxx.x..xx...x..xx.x...x.x.......x.x..xxxxx...........xx..x.x
+  ...x...x......xx...x..x.......x.x.....x.xx..x.x..xxxx.x..x....xx.....x.x.xx...x....x.xx.....x...
+  x.x....x...xx...x.xxx.......xx...xx....xx..x..x.x..xx.x..xx...xxx.xx..x.x..x......x..x...x......
+  .........x....x......x.x..x...x..........x..xx.x.....x...x.x...x...xx....x.....xx..x.x.x.x.x.x.x
+  .x..x.....x..xx...x.......x.xx.x.......x....x.xxx...xx..x..x.....x.xxxx.x..x.xx.xxxx....xxx....x
+  .............x.........x.......x......x.x....x....x.x....x...x...x........xxxx......x.....x.x...
+  x.x.xxxx.......x..xx....xx.......x........x.xxx.........xx.....x.xxx..x...x..x...x..xx.....x.x..
+  .....xxx.xxxxxx....xx.xx..x...x....xx..x..x.xx..
+  """
+
+pub fn half_second_dropouts() -> Text {
+  half_seconds.replace("\n", "").replace(".", ".".repeat(25)).replace("x", "x".repeat(25))
+}
+
+// Losses at 200ms that never come two in a row. Each gap between them is one digit, in base 36.
+const single_gaps = """
+  1431223411423123165112611211221112114231a4113362431254221142123312242121139221293241272212714453
+  422215212211222211124444143111311211121132121121152124111313321842132212117514163211514721583211
+  132113121551119411346153291311513241115275121115441241211152621441311511921113151851121311912211
+  587112823312111192336111145112221111211314241241613941126151511545433121331174224221113221111142
+  221122323312212255131125135134133245721112313312131842157134332681421115712211131121224112121344
+  822432111413273812212121221243231111254292423911221112242353233322236443421135214221232131263232
+  115114212313341212145117341521234121825321211313133112211125113472141312211142213125b14411262531
+  511311124511411111333431273116212221121523333318164411421912212351214111311444121211472132934325
+  41112112143111132215111825674664122a433163228211325123112111321143141143152552326434d11332225421
+  4211311153822222472211222813b321265356412413212112111421d123324232831171112723412b22167122311124
+  443113125141151225a125213121a3671223411321122722121311121215321133451211111232311252111211391221
+  111331131111112631312161434252322222532121122112221132243311315151441514121213421763125242262212
+  13111121195344141211351513b312114233213513213815141311834222331222641111113341184612335211495311
+  367122246333321413123281171122931222212114112442311111211114212522112141313212111139141312141214
+  223114147214311215341613111131221336247321141221142651312272122115831524115112a42a44325262522211
+  2415432e421215112322342241111511124b421124172221161113111231584116412131135123528111211117173161
+  8112131412112113113162211123723112347422223242243224211212512363212314133111245111a3137217313221
+  122251162221211a35131231125212212111122533a11112216811134112111111211151221211331151451411112243
+  113174111211111253241214552114526631212211125312211213141225543112931172544231161127114121163111
+  1511125252252221211311111123513112439112111211132c2522211341111411271312611322231122252248131312
+  2354221223121342331131124728121151329b11a1152122221272411181133224241311212411820
+  """
+
+pub fn single_losses() -> Text {
+  single_gaps.replace("\n", "").bytes
+    .map(digit => ".".repeat(digit.to_digit(36) else panic("it's a digit")))
+    .join("x")
+}
