@@ -200,6 +200,46 @@ test "minutes of random bursts have no rhythm, and count for no rate" {
   expect shows_a_leading_rate(practice, 50, 0.03)
 }
 
+// Chance can mimic a stroke, so this counts how often it does. README.md has larger trials.
+test "of 50 logs of random dropouts, at most one shows a rate" {
+  set_time_limit(120s)
+  (second, minutes, length, style) = each(
+    (50, 60, 10, clean),
+    (50, 60, 25, clean),
+    (50, 60, 50, clean),
+    (10, 60, 5, clean),
+    (500, 5, 250, uneven),
+  )
+  shown = List.filled_by(50, seed => {
+    var practice = Practice.new(seed)
+    practice.drop_out(minutes * 60 * second, length, 0.3, style)
+    period_shown(practice, second)
+  })
+
+  expect shown.count(period => period is not none) <= 1
+}
+
+test "losses that only keep one slot apart have no rhythm" {
+  var practice = Practice.new(each(0..20))
+  chance = each(0.2, 0.4, 0.6, 0.9)
+  while practice.slots.size < 6000 {
+    if practice.rng.chance(chance) { practice.slots.push(false) }
+    practice.slots.push(true)
+  }
+
+  expect period_shown(practice, each(2, 5, 8)) is none
+}
+
+test "a stroke under 2.5 slots counts for no rate, and nor does a multiple of it" {
+  (period, second) = (2.0 + 0.05 * F64(each(0..10)), each(2, 5, 8))
+  var practice = Practice.new(0)
+  practice.paddle(period, 3000, Style { ..clean, dip: 1.0 / period })
+  expect period_shown(practice, second) is none
+
+  practice.paddle(7.0, 30 * second, clean)
+  expect period_shown(practice, second) == 7.0
+}
+
 // The rest lasts an hour, and each of its kinds is a dropout's length and its chance.
 test "no long rest's random losses outweigh 30 seconds of paddling" {
   set_time_limit(120s)
@@ -224,6 +264,7 @@ test "any log, at any interval, has a rate in range or none" (
   if rhythm_of(pack(slots), interval) is some(rhythm) {
     seconds = rhythm.period * interval.float_seconds()
     expect 0.2 <= seconds <= 4.5 + interval.float_seconds()
+    expect rhythm.period >= 2.5
   }
 }
 
