@@ -5,6 +5,7 @@ import ./bursts { Bursts }
 import ./packet_log { PacketLog }
 import ./pieces { Held, Piece }
 import ./repeats { Curve, count_differences, peak_offset, reach }
+import ./significance
 import ./strokes
 
 // These are 240 and 15 strokes a minute, which is far outside what any crew paddles.
@@ -17,6 +18,14 @@ const fewest_repeats = 3
 // times that above the trough before it, and above zero. That takes about a dozen clean strokes.
 const least_rise = 4.0
 const least_correlation = 3.0
+
+// Part of a log counts for a rate only if it repeats significantly, which takes about six clean
+// strokes. A long log of random losses has that many in a row here and there. So a shorter part is
+// judged together with what's around it, unless it repeats as plainly as ten would. The figures
+// were tuned on made-up logs, like those in rhythm.tests.
+const least_significance = 3.3
+const plain_significance = 4.5
+const steady_time = 30s
 
 // How many strokes to time together. The fainter the dips are, the more it takes.
 const batches = [1, 3, 9]
@@ -58,6 +67,7 @@ fn find_pieces(log: PacketLog, interval: Duration, has_rhythm: Bool) -> List<Pie
     timings = strokes.time(log, interval, shortest, slowest_stroke / interval, batch)
     found = pieces.find(timings)
       .filter(piece => is_in_range(piece, interval))
+      .filter(piece => beats_chance(log, piece, interval))
       .filter(piece => not is_interference(log, piece, interval))
     if pieces.are_clear(found) { return found }
     if pieces.evidence(found) > pieces.evidence(best) { best = found }
@@ -72,6 +82,28 @@ fn is_in_range(piece: Piece, interval: Duration) -> Bool {
   greatest >= F64(strokes.fewest_slots)
     and greatest * slot >= F64(fastest_stroke.micros())
     and least * slot <= F64(slowest_stroke.micros())
+}
+
+// Returns the lag of a piece's stroke, and how many of its slots have one that much later.
+fn span_of(log: PacketLog, piece: Piece) -> (Int, Int) {
+  lag = nearest_lag(piece.period)
+  (lag, min(piece.end, log.size - lag) - piece.start)
+}
+
+fn repeats_plainly(log: PacketLog, piece: Piece) -> Bool {
+  (lag, size) = span_of(log, piece)
+  significance.of_repeat(log, piece.start, size, lag) >= plain_significance
+}
+
+// A piece may be the start or the end of a longer one, so it's widened each way in turn.
+fn beats_chance(log: PacketLog, piece: Piece, interval: Duration) -> Bool {
+  if repeats_plainly(log, piece) { return true }
+
+  (lag, size) = span_of(log, piece)
+  wider = max(size, min(steady_time / interval, log.size) - lag)
+  [min(piece.start, log.size - lag - wider), max(piece.start + size - wider, 0)].any(
+    start => significance.of_repeat(log, start, wider, lag) >= least_significance
+  )
 }
 
 // Whether each of a piece's strokes is really several repeats of something too fast to be one.
@@ -95,6 +127,7 @@ fn overall_period(log: PacketLog, bursts: Bursts, interval: Duration) -> F64? {
   if interval * lag < fastest_stroke { return none }
   noise = 1.0 / effective_count(bursts, lag).sqrt()
   if heights[lag] < least_rise * noise or curve[lag] < least_correlation * noise { return none }
+  if significance.of_repeat(log, 0, log.size - lag, lag) < least_significance { return none }
   if curve[lag] == 1.0 { return F64(lag) }
   F64(lag) + peak_offset(curve[lag - 1], curve[lag], curve[lag + 1])
 }
