@@ -12,6 +12,9 @@ import ./strokes
 pub const fastest_stroke = 250ms
 pub const slowest_stroke = 4s
 
+// In slots. Losses that merely never come two in a row look like a stroke that's shorter than this.
+const least_period = 2.5
+
 const fewest_repeats = 3
 
 // By chance, the correlation wanders by about 1 / sqrt(bursts). A rhythm's peak has to be this many
@@ -111,7 +114,8 @@ fn is_interference(log: PacketLog, piece: Piece, interval: Duration) -> Bool {
   lag = nearest_lag(piece.period)
   size = min(piece.end, log.size - reach(2 * lag)) - piece.start
   if size <= 0 { return false }
-  Curve.measure(log, piece.start, size, 2 * lag).is_echo(lag, fastest_stroke / interval)
+  flickers(log, piece.start, size - size % lag)
+    or Curve.measure(log, piece.start, size, 2 * lag).is_echo(lag, fastest_stroke / interval)
 }
 
 fn nearest_lag(period: F64) -> Int { period.round().to_int() else panic("a period is finite") }
@@ -128,8 +132,19 @@ fn overall_period(log: PacketLog, bursts: Bursts, interval: Duration) -> F64? {
   noise = 1.0 / effective_count(bursts, lag).sqrt()
   if heights[lag] < least_rise * noise or curve[lag] < least_correlation * noise { return none }
   if significance.of_repeat(log, 0, log.size - lag, lag) < least_significance { return none }
-  if curve[lag] == 1.0 { return F64(lag) }
-  F64(lag) + peak_offset(curve[lag - 1], curve[lag], curve[lag + 1])
+  var period = F64(lag)
+  if curve[lag] != 1.0 {
+    period += peak_offset(curve[lag - 1], curve[lag], curve[lag + 1])
+  }
+
+  if period < least_period or flickers(log, 0, log.size - 1) { none } else { period }
+}
+
+// Whether bursts come more often than the shortest stroke's would. Such a pattern may match best
+// after several repeats, which then pass for one stroke.
+fn flickers(log: PacketLog, start: Int, size: Int) -> Bool {
+  bursts = F64(count_differences(log, start, size, 1)) / 2.0
+  bursts * least_period > F64(size)
 }
 
 fn loss_of(log: PacketLog) -> F64 { F64(log.lost_count()) / F64(log.size) }

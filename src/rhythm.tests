@@ -30,7 +30,7 @@ fn paddling(period: F64, strokes: Int, seed: Int) -> List<Bool> {
 }
 
 test "a steady stroke is found, and not a multiple of it" {
-  (dip, period) = each((1, 2), (1, 7), (20, 64), (25, 80), (70, 80), (100, 400))
+  (dip, period) = each((1, 3), (1, 7), (20, 64), (25, 80), (70, 80), (100, 400))
   log = log_of(("x".repeat(dip) + ".".repeat(period - dip)).repeat(40))
   expect has_period(log, F64(period), 0.05)
   expect rhythm_of(log, 1s / period) is some(rhythm) and rhythm.correlation == 1.0
@@ -236,8 +236,12 @@ test "a stroke under 2.5 slots counts for no rate, and nor does a multiple of it
   practice.paddle(period, 3000, Style { ..clean, dip: 1.0 / period })
   expect period_shown(practice, second) is none
 
-  practice.paddle(7.0, 30 * second, clean)
+  practice.paddle(7.0, 60 * second, clean)
   expect period_shown(practice, second) == 7.0
+}
+
+test "two dips in five slots aren't too fast, wherever the log ends" {
+  expect rhythm_of(log_of("x.x..".repeat(40).first_bytes(each(150..160))), 200ms) is not none
 }
 
 // The rest lasts an hour, and each of its kinds is a dropout's length and its chance.
