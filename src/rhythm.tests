@@ -257,6 +257,13 @@ test "no long rest's random losses outweigh 30 seconds of paddling" {
   expect shows_a_leading_rate(practice, 50, 0.03)
 }
 
+test "nor do they hide 30 seconds of slow paddling, which has few strokes to show" {
+  var practice = Practice.new(each(0..20))
+  practice.paddle(F64(100 + practice.rng.below(35)), 1500, uneven)
+  practice.rest(180_000, 0.02)
+  expect shows_a_leading_rate(practice, 50, 0.03)
+}
+
 test "any log, at any interval, has a rate in range or none" (
   recipe: Recipe,
   millis: u16,
