@@ -30,6 +30,9 @@ const least_significance = 3.3
 const plain_significance = 4.5
 const steady_time = 30s
 
+// A piece that was paddled for that time may measure a stroke or two less.
+const long_piece = 25s
+
 // How many strokes to time together. The fainter the dips are, the more it takes.
 const batches = [1, 3, 9]
 
@@ -62,7 +65,8 @@ fn choose(found: Held?, overall: F64?) -> F64? {
 }
 
 // Returns the pieces from the smallest batch that makes them clear. If none does, but the log is
-// known to have a rhythm, it settles for those with the most evidence.
+// known to have a rhythm, it settles for those with the most evidence. A long rest's losses can
+// drown the whole log's rhythm, so one long, plain piece shows that there is one too.
 fn find_pieces(log: PacketLog, interval: Duration, has_rhythm: Bool) -> List<Piece> {
   shortest = max(fastest_stroke / interval, strokes.fewest_slots)
   var best = List<Piece>()
@@ -76,7 +80,13 @@ fn find_pieces(log: PacketLog, interval: Duration, has_rhythm: Bool) -> List<Pie
     if pieces.evidence(found) > pieces.evidence(best) { best = found }
   }
 
-  if has_rhythm and pieces.evidence(best) >= pieces.least_evidence { best } else { [] }
+  is_enough = if has_rhythm {
+    pieces.evidence(best) >= pieces.least_evidence
+  } else {
+    best.any(piece => piece.time >= F64(long_piece / interval) and repeats_plainly(log, piece))
+  }
+
+  if is_enough { best } else { [] }
 }
 
 fn is_in_range(piece: Piece, interval: Duration) -> Bool {
