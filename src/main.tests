@@ -1079,6 +1079,14 @@ test "there's no report if every log is over the loss limit" with scenarios {
   })
 }
 
+test "a sensor that starts late is only said to have lost too much before the withheld stretch"
+    with scenarios {
+  with_tool(() => {
+    expect run_command("{brief} --max-loss 50", input: "x".repeat(40) + ".".repeat(60))
+      == refusal("every log lost more than 50% of the packets before the withheld stretch")
+  })
+}
+
 test "a log that would be left out is still refused" with scenarios {
   (logs, message) = each(
     ("short.log damaged.log", "\"damaged.log\": line 2, column 3: {unknown_symbol}"),
