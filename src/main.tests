@@ -1144,6 +1144,26 @@ test "each log is listed as left out, or else reported on as if those had never 
   })
 }
 
+// This takes the words as a reader would, and counts the packets that they speak of.
+test "what's said of the logs that are left out is true of them" (
+  boat: Boat,
+  limit: LimitUnits,
+  withhold: Share,
+) with scenarios {
+  late = List.filled(100, false) + List.filled(100, true)
+  logs = boat.map(recipe => late + recipe.slots())
+  with_tool(() => {
+    run = run_boat(logs, "{usual} --withhold {withhold} {max_loss_option(limit)}")
+    said = if run.exit_code == 0 { run.stdout.cut_text("Learning from").0 } else { run.stderr[..] }
+    is_of_learning = said.contains("of the packets before the withheld stretch")
+    for seat, slots in logs {
+      if not said.contains("every log") and not said.contains("seat{seat}") { continue }
+      meant = if is_of_learning { slots[..plain_cut(slots, withhold)] } else { slots[..] }
+      expect 10_000 * plain_lost(meant) > limit * meant.size
+    }
+  })
+}
+
 test "a sensor that only fails in its withheld stretch still has its say in the layout"
     with scenarios {
   command = "a.log b.log {brief} --withhold 50"
