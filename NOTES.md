@@ -1,12 +1,7 @@
 # Notes
 
 ## Open questions
-- Is it right that `--max-loss` looks only at each log's learning stretch? The ticket leaves out a
-  log that "lost more than that share of its packets". But if withheld packets counted, they could
-  decide which logs stay in, and so change the layout, against SPEC.md and rules 5, 8 and 12. Those
-  rules were kept, so both the decision and the `loses` column go by the learning stretch. A sensor
-  that only fails in its withheld stretch stays in, and one that's over the limit while learning is
-  left out even if its whole log isn't. The wording, "of the packets", is still the ticket's.
+None.
 
 ## Rules that must always hold
 1. The number of readings that a layout is said to save is exactly what a receiver would have
@@ -23,7 +18,8 @@
 10. What a layout is said to save for the boat is exactly the sum of what each paddle's receiver
     would have rebuilt, and no layout within the limits has a larger sum than the recommended one.
 11. The order of the logs changes nothing in a report but the order of the logs' rows.
-12. Nothing in any log's withheld stretch changes the report before its last section.
+12. Nothing in any log's withheld stretch changes which logs are left out, or the report before its
+    last section.
 13. After `Left out`, the report is word for word what the remaining logs would get by themselves,
     without `--max-loss`.
 14. No log drops out silently: in a report, each is either counted or listed as left out, and never

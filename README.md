@@ -201,10 +201,11 @@ control character.
 ## Leaving faulty sensors out
 
 A faulty sensor spoils the boat's figures. `--max-loss` leaves out each log that lost more than that
-share of its packets. With `--max-loss 25`, the report for the boat above begins:
+share of its packets before the withheld stretch. With `--max-loss 25`, the report for the boat
+above begins:
 
     Left out
-      1 log lost more than 25% of the packets.
+      1 log lost more than 25% of the packets before the withheld stretch.
       log                 loses
       examples/seat3.log  27.1%
 
@@ -220,7 +221,7 @@ report for a single log if just one remains. If no log is over the limit, nothin
   withheld stretch stays in, and its losses show in the report's last section.
 - **Refusals** stand, even for a log that would be left out, since every log is read first. If all
   the logs are over the limit, or the only one is, there's no report, the exit code is 2, and the
-  message is `paddle: every log lost more than 25% of the packets`.
+  message is `paddle: every log lost more than 25% of the packets before the withheld stretch`.
 
 ## What's proved
 

@@ -18,8 +18,8 @@ import ./roster { LossLimit, Roster }
 // It uses one spelling throughout: either 1 and 0, or . and x (or X).
 // Given several logs, one for each paddle, it picks one layout for the whole boat.
 // The options apply to every log, and no name may be given twice.
-// With --max-loss, a log that lost more than that share of its packets is listed and left out.
-// That limit is from 0 to 100, with at most two decimal places. Withheld packets aren't counted.
+// With --max-loss, a log is listed and left out if it lost more than that share of its packets
+// before the withheld stretch. That limit is from 0 to 100, with at most two decimal places.
 data Options {
   logs: List<cli.FileOrDash>,  // each paddle's log, or standard input for - or none
   interval: Interval,          // the time between readings, such as 10ms

@@ -895,7 +895,7 @@ const brief = "--interval 20ms --max-delay 120ms --max-airtime 50 --top 2"
 test "logs that lost too much are listed first, and the rest get the boat's report" with scenarios {
   expected = """
     Left out
-      2 logs lost more than 50% of the packets.
+      2 logs lost more than 50% of the packets before the withheld stretch.
       log          loses
       seat7.log    90.0%
       seat12.log  100.0%
@@ -983,7 +983,7 @@ test "a log right at the loss limit stays in" with scenarios {
 test "standard input is left out for one packet in three, at a limit of 33.33" with scenarios {
   expected = """
     Left out
-      1 log lost more than 33.33% of the packets.
+      1 log lost more than 33.33% of the packets before the withheld stretch.
       log  loses
       -    33.3%
 
@@ -1029,7 +1029,7 @@ test "standard input is left out for one packet in three, at a limit of 33.33" w
 test "if one log remains, it gets the report for a single log" with scenarios {
   expected = """
     Left out
-      1 log lost more than 25.5% of the packets.
+      1 log lost more than 25.5% of the packets before the withheld stretch.
       log      loses
       wet.log  37.5%
 
@@ -1075,7 +1075,7 @@ test "there's no report if every log is over the loss limit" with scenarios {
     write_file("a.log", strokes(2, 6, 4))
     write_file("b.log", "...x....\n".repeat(4))
     expect run_command("{logs} {brief} --max-loss {max_loss}", input: "0001\n".repeat(4))
-      == refusal("every log lost more than {max_loss}% of the packets")
+      == refusal("every log lost more than {max_loss}% of the packets before the withheld stretch")
   })
 }
 
@@ -1128,7 +1128,9 @@ test "each log is listed as left out, or else reported on as if those had never 
   with_tool(() => {
     run = run_boat(logs, "{usual} --withhold 40 {max_loss_option(limit)}")
     if remaining.is_empty() {
-      expect run == refusal("every log lost more than {F64(limit) / 100.0}% of the packets")
+      expect run == refusal(
+        "every log lost more than {F64(limit) / 100.0}% of the packets before the withheld stretch"
+      )
       return
     }
 
@@ -1197,7 +1199,7 @@ test "the faulty sensor in the README" with scenarios {
   logs = "examples/seat1.log examples/seat2.log examples/seat3.log"
   beginning = """
     Left out
-      1 log lost more than 25% of the packets.
+      1 log lost more than 25% of the packets before the withheld stretch.
       log                 loses
       examples/seat3.log  27.1%
 

@@ -78,7 +78,7 @@ pub fn left_out_section(left_out: [LeftOut], max_loss: LossLimit) -> Text {
 }
 
 pub fn over_limit(max_loss: LossLimit) -> Text {
-  "lost more than {shown_limit(max_loss)} of the packets"
+  "lost more than {shown_limit(max_loss)} of the packets before the withheld stretch"
 }
 
 fn bursts_section(bursts: Bursts) -> Text {

@@ -95,7 +95,7 @@ test "logs that are left out have their names and shares shown as in the other t
   ]
   expect left_out_section(left_out, 50) == """
     Left out
-      2 logs lost more than 50% of the packets.
+      2 logs lost more than 50% of the packets before the withheld stretch.
       log     loses
       龍舟    66.7%
       a?b?c  100.0%

@@ -106,7 +106,7 @@ Path("wet.log").write_text("xxxxxxxxx." * (SLOTS // 10))
 Path("dead.log").write_text("0" * SLOTS)
 assert plan(names=["wet.log", *seats, "dead.log"], more_options=["--max-loss", "50"]) == (
     "Left out\n"
-    "  2 logs lost more than 50% of the packets.\n"
+    "  2 logs lost more than 50% of the packets before the withheld stretch.\n"
     "  log        loses\n"
     "  wet.log    90.0%\n"
     "  dead.log  100.0%\n"
