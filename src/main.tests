@@ -263,6 +263,16 @@ test "it says why when no parity is recommended" with scenarios {
   })
 }
 
+test "a very long stretch has its own time" with scenarios {
+  options = "--interval 300000000h --max-delay 300000000h --max-airtime 100"
+  with_tool(() => {
+    output = run_command(options, input: "..x...x.\n").stdout
+    expect output.starts_with("Learning from the first 6 packets (6480000000000s), with 1 lost")
+    expect section_of(output, "Withheld stretch")[0]
+      == "The last 2 packets (2160000000000s), with 1 lost (50.0%)."
+  })
+}
+
 test "a limit that's missing or impossible is refused" with scenarios {
   (options, message) = each(
     ("--max-delay 1s --max-airtime 25", "--interval"),
