@@ -220,8 +220,17 @@ fn describe(layout: Layout, limits: Limits) -> Text {
 
 fn losses(log: PacketLog, limits: Limits) -> Text {
   lost = log.lost_count()
-  "{counted(log.size, "packet")} ({limits.interval * log.size}), "
+  "{counted(log.size, "packet")} ({time_of(log.size, limits.interval)}), "
     + "with {lost.with_commas()} lost ({percent(lost, log.size)})."
+}
+
+// This is worded as a Duration is, but a stretch can last longer than one can hold.
+fn time_of(slots: Size, interval: Duration) -> Text {
+  micros = i128(interval.micros()) * slots
+  if micros < 1_000_000 { return "{interval * slots}" }
+
+  seconds = "{micros / 1_000_000}.{Int(micros % 1_000_000).zero_pad(6)}"
+  "{seconds.without_trailing_zeros()}s"
 }
 
 fn savings(saved: Int, totals: Totals) -> Text {

@@ -111,3 +111,8 @@ test "a limit has no zeros at the end of its decimal places" {
   expect limits.map(limit => shown_limit(limit))
     == ["0%", "0.05%", "10%", "25.5%", "33.33%", "100%"]
 }
+
+test "a stretch's time is worded like any other" {
+  (slots, interval) = (each(1, 10, 999, 1000, 1001, 3_600_000), each(1us, 50us, 1ms, 20ms, 1s, 1h))
+  expect time_of(slots, interval) == "{interval * slots}"
+}
