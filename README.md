@@ -93,37 +93,54 @@ the same rate add up, and rests count for no rate. If the leading rates' times a
 each other, any of them may be shown. The rate is usually within 3% for uneven strokes, and is exact
 for clean strokes of a whole number of slots. The correlation is the whole learning stretch's, at
 the whole number of slots nearest that stroke, so it's low, or even negative, if much of the time
-went on other rates.
+went on other rates. Part of a log counts for a rate only if its losses repeat at that stroke more
+than chance would explain, and a stroke under 2.5 slots counts for none.
 
 The rate is an estimate, with these limits:
 - **Short pieces.** Pieces of 30 seconds or more are what it's made for, and 15 seconds is usually
   enough at 40 strokes a minute or more. A piece shorter than that, or than about eight strokes, may
   be left out. If they all are, the log is taken to have one rate, and may show a false one or none.
+  Stray losses in a long rest can hide a piece of up to about a dozen strokes.
 - **A drifting rate** is cut into nearly steady pieces. The rate shown is one that the drift passed
   through, and needn't be its middle.
 - **Close rates.** Uneven pieces within about 4% of each other may count as one rate, between them.
   Now and then, two pieces at the same rate measure far enough apart to count as two.
 - **Coarse or faint logs.** A stroke needs about six slots, and a dip that loses most of its packets
   for a few of them. With less, or with a second dip or other bursts that rival the stroke's, the
-  rate may be missed or wrong.
+  rate may be missed or wrong. A short, clear piece can outweigh a long, faint one.
 - **Slow, ragged pieces** have too few strokes to average. With pieces of 30 seconds whose strokes
   are up to 10% long or short, the rate is over 3% out in about 5% of practices at 30 to 50 strokes
   a minute, and in 16% below that.
 - **Fast interference,** such as a Wi-Fi beacon, nearly always counts for no rate if each of its
   bursts lasts two slots or more. Shorter bursts can drift in and out of step with the packets, and
   pass for a stroke. Heavy interference can also skew the rate, or hide a faint one.
+- **Chance** can still mimic a stroke, as the second table below shows. Random losses that always
+  leave two slots or more between them can pass for a stroke of about their shortest gap.
 
 In trials of 2,000 made-up practices of each kind, with pieces of 30 to 90 seconds at 40 to 110
-strokes a minute, these many didn't get a leading rate to within 3%:
+strokes a minute, and rates at least 5% apart, these many didn't get a leading rate to within 3%:
 
 | Strokes | Lost under water, and in the air | Another rate paddled | A false rate | No rate |
 |-|-|-:|-:|-:|
 | clean | 100%, 0% | 0 | 0 | 0 |
 | up to 5% long or short | 90%, 2% | 0 | 0 | 0 |
-| up to 10% long or short | 90%, 2% | 8 | 2 | 0 |
-| up to 5% long or short | 60%, 10% | 7 | 1 | 1 |
-| up to 5% long or short | 40%, 5% | 47 | 12 | 58 |
-| up to 5% long or short | 30%, 10% | 7 | 12 | 1,848 |
+| up to 10% long or short | 90%, 2% | 7 | 0 | 0 |
+| up to 5% long or short | 60%, 10% | 9 | 1 | 0 |
+| up to 5% long or short | 40%, 5% | 112 | 15 | 30 |
+| up to 5% long or short | 30%, 10% | 6 | 2 | 1,957 |
+
+Of 1,000 hour-long logs of each kind with no paddling, these many still showed a rate:
+
+| Lost at random | A rate |
+|-|-:|
+| single packets, 2% of them | 0 |
+| fifths of a second, 30% of them | 0 |
+| half seconds, 30% of them | 0 |
+| the same, losing 90% in them and 2% elsewhere | 3 |
+| whole seconds, 30% of them | 2 |
+| two seconds at a time, 30% of them | 13 |
+
+Both trials have a reading every 20ms. `PROGRAM=tmp/paddle slow/rate_trials.py` runs them again.
 
 **The model** is the best fit found from five starting guesses. Its states are usually the paddle in
 and out of the water, but they may be paddling and resting, or a working link and an outage, if that
@@ -302,7 +319,7 @@ log's format from src/log_text.stet. `stet prove --list-claims` lists them.
 - The burst lengths, against a plain count.
 - The rhythm and the model, which are estimates. They're tested on made-up logs whose true values
   are known, including generated practices with several rates and rests. So it isn't proved that the
-  rate shown was paddled, and the table above has cases where it wasn't. No log from a real boat has
-  been tried.
+  rate shown was paddled, and the tables above have cases where it wasn't. No log from a real boat
+  has been tried.
 - Reading the options, opening the right file, wording a refusal, and working out the damaged byte's
   line and column.
