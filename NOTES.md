@@ -35,7 +35,8 @@ None.
 - If no layout fits the limits, or none saves a reading, the advice is "No parity", and the exit
   code is still 0. Layouts that save nothing aren't listed.
 - Each stretch is replayed as a log of its own, with groups starting at its first slot. A group
-  whose parity was due after the stretch's end saves nothing.
+  whose parity was due after the stretch's end saves nothing. The owner has settled this.
+- A stretch's time is exactly its packets times the interval, however long that is.
 - The withheld stretch is rounded up to a whole slot. A log that leaves nothing to learn from is
   refused.
 - The bursts, the rhythm and the model come from the learning stretch alone. They explain the log,
@@ -43,6 +44,9 @@ None.
 - A rhythm is reported if it's from 15 to 240 strokes a minute and stands out from chance, which
   takes up to about a dozen clean strokes. A piece outside that range counts for no rate, unless
   its stroke is within half a slot, or its margin of error, of the range.
+- A piece of under about ten clean strokes is tested against chance together with what's around it,
+  to make 30 seconds. So a few strokes among random dropouts count for no rate.
+- Where bursts come more often than one in 2.5 slots, no multiple of their gap counts as a stroke.
 - Uneven pieces are at the same rate if they're within about 3% of each other, and the rate shown
   is their mean over time. Clean pieces whose strokes are a whole number of slots are at the same
   rate only if those are equal.
@@ -50,6 +54,8 @@ None.
   rates too. The owner has settled this.
 - A dip of one packet counts, though regular interference can then pass for a stroke, since ignoring
   it would lose real strokes in coarse logs. The owner has settled this.
+- A clear piece can outweigh a longer, faint one, and one file under two names counts twice. The
+  owner has settled both.
 - A pause of about one stroke counts as paddling, since it looks like a dip that lost nothing.
 - A model is reported only if two states explain the log clearly better than independent losses do.
 - A state's share of the time is the model's in the long run, if each state was left at least 30

@@ -88,6 +88,10 @@ A parity packet is lost if the log says that its slot was. A reading is saved if
 that its group lost, and the parity arrived. The delay is group × spacing slots, and the extra
 airtime is 1 / group.
 
+**The withheld stretch** is replayed as a log of its own, so its groups start afresh at the cut. For
+steady strokes, its result can depend heavily on where the cut falls. Try another `--withhold` to
+see whether it does.
+
 **The rhythm** is the stroke rate that was held for the most time in the learning stretch. Pieces at
 the same rate add up, and rests count for no rate. If the leading rates' times are within a fifth of
 each other, any of them may be shown. The rate is usually within 3% for uneven strokes, and is exact
@@ -148,8 +152,9 @@ explains the log better. A state that the log enters for good has "never left" f
 The figures are rough if the stays last only a few slots.
 
 **Speed.** On four cores, with a reading every 2ms and a delay limit of 2s (5,236 layouts), two hours
-of paddling (3.6 million packets) take about 0.1 s and 13 MB. 100 million packets take 2 to 4 s and
-180 MB. The number of layouts, and so the time and memory, grows with the delay limit in slots.
+of paddling (3.6 million packets) take about 0.1 s and 13 MB. 100 million packets take 180 MB and
+2 to 6 s, or up to 16 s if their losses are random. The number of layouts, and so the time and
+memory, grows with the delay limit in slots.
 
 ## A whole boat
 
@@ -309,7 +314,8 @@ log's format from src/log_text.stet. `stet prove --list-claims` lists them.
   plain sender and receiver that XOR real values, on every log of ten slots and on generated logs. A
   separate loop checks the built program's counts on 3.6 million packets.
 - Wording the report. The layouts, counts, delays and percentages that it prints for generated logs
-  and limits are compared with that plain radio's.
+  and limits are compared with that plain radio's. Each stretch's time is compared with its packets
+  times the interval, at intervals of any size.
 - A boat's report: putting each name on its row, adding up the other totals, and that another order
   of the logs only moves their rows. For twenty logs of two hours, the built program's rows under
   `Each paddle alone` are compared with separate runs.
