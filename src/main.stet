@@ -75,6 +75,16 @@ spec fn none_remain() -> Bool {
   any Roster.make(_, _, _, _) returned roster { roster.logs.is_empty() }
 }
 
+spec fn is_whole_report(output: [u8]) -> Bool {
+  any report_on(_, _, _, _, _) returned written {
+    if Roster.make never called {
+      output == written.bytes
+    } else {
+      any report.left_out_section(_, _) returned listed { output == listed.bytes + written.bytes }
+    }
+  }
+}
+
 fn main() -> u8 {
   // The plan is made from all of the input, with the limits that were asked for.
   claim before log_text.parse(parsed) {
@@ -140,18 +150,7 @@ fn main() -> u8 {
 
   // A run that succeeds prints any logs that were left out, that plan's report and nothing else. A
   // damaged log gets none.
-  claim if result == 0 {
-    any report_on(_, _, _, _, _) returned written {
-      if Roster.make never called {
-        io.printed() == written.bytes
-      } else {
-        any report.left_out_section(_, _) returned listed {
-          io.printed() == listed.bytes + written.bytes
-        }
-      }
-    }
-  }
-
+  claim if result == 0 { io.printed() is some(printed) and is_whole_report(printed) }
   claim if log_text.parse failed _ { result == 2 and io.with_stdout never called }
   claim if log_files.read_several failed _ { result == 2 and io.with_stdout never called }
   claim if none_remain() { result == 2 and io.with_stdout never called }
@@ -174,6 +173,8 @@ fn main() -> u8 {
 }
 
 fn make_report(options: Options) -> Text {
+  claim if succeeds { is_whole_report(result.bytes) }
+
   limits = Limits {
     interval: options.interval,
     max_delay: options.max_delay,
