@@ -47,6 +47,7 @@ None.
 - A piece of under about ten clean strokes is tested against chance together with what's around it,
   to make 30 seconds. So a few strokes among random dropouts count for no rate.
 - Where bursts come more often than one in 2.5 slots, no multiple of their gap counts as a stroke.
+  A gap that's only just under 2.5 may still be shown as a stroke of 5.
 - Uneven pieces are at the same rate if they're within about 3% of each other, and the rate shown
   is their mean over time. Clean pieces whose strokes are a whole number of slots are at the same
   rate only if those are equal.

@@ -101,8 +101,8 @@ if __name__ == "__main__":
             counts = " | ".join(f"{found[kind]:,}" for kind in ["another", "false", "none"])
             rows.append(f"| {strokes} | {under:.0%}, {air:.0%} | {counts} |")
         for name, dropout in DROPOUTS.items():
-            count = sum(pool.starmap(shows_a_rate, [(dropout, seed) for seed in range(RANDOM_LOGS)]))
-            rows.append(f"| {name} | {count} |")
+            shown = pool.starmap(shows_a_rate, [(dropout, seed) for seed in range(RANDOM_LOGS)])
+            rows.append(f"| {name} | {sum(shown)} |")
 
     print(*rows, sep="\n")
     readme = (Path(__file__).parent.parent / "README.md").read_text()
