@@ -175,6 +175,8 @@ pub fn parse(file: [u8]) -> PacketLog {
       if spelling != first_spelling { fail damage_after(text[..at], :mixed_spellings) }
       if is_past_first_column { fail damage_after(text[..at], :several_columns) }
       line_has_packet = true
+
+      // The lines below add just this packet. Without this step, the proof is a long search.
       proof packet_is_added(words, word, packets(text, at), symbol is '1' | '.')
       word |= u64(Int((symbol == '1') | (symbol == '.'))) << (size % 64)
       size += 1
