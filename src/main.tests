@@ -2,9 +2,11 @@
 import random
 import shlex
 import server/scenarios { CommandResult, run_command, write_file }
-import ./plain_radio { transmit }
+import ./plain_report {
+  Row, plain_cut, plain_lost, plain_outcome, plain_percent, plain_rows, plain_savings, plain_table,
+}
 import ./random_logs
-import ./samples { Recipe, text_of, unpack }
+import ./samples { Recipe, strokes, text_of, unpack }
 
 const usual = "--interval 10ms --max-delay 120ms --max-airtime 34"
 
@@ -148,47 +150,6 @@ type DelayMs = Int where 0 <= it <= 150
 type WholePercent = Int where 0 <= it <= 110
 type FewRows = Int where 1 <= it <= 60
 
-data Row { group: Int, spacing: Int, saved: Int }
-
-fn plain_lost(slots: [Bool]) -> Int { slots.count(arrived => not arrived) }
-
-fn plain_saved(logs: [List<Bool>], group: Int, spacing: Int) -> Int {
-  logs.sum(slots => transmit(slots, group, spacing).saved)
-}
-
-fn plain_cut(slots: [Bool], withhold: Int) -> Int {
-  slots.size - (slots.size * withhold).ceil_div(100)
-}
-
-// Returns every layout that fits the longest log, on slots of 10ms, with the best first.
-fn plain_rows(logs: [List<Bool>], delay_ms: Int, airtime: Int) -> List<Row> {
-  longest = logs.map(slots => slots.size).max() else panic("there's a log")
-  var rows = List<Row>()
-  for group in reverse 1..=15 {
-    for spacing in 1..=15 {
-      delay = group * spacing
-      if 10 * delay <= delay_ms and group * airtime >= 100 and delay < longest {
-        rows.push(Row { group, spacing, saved: plain_saved(logs, group, spacing) })
-      }
-    }
-  }
-
-  // The sort is stable, so the loops' order breaks the ties.
-  rows.sorted_by(row => -row.saved)
-}
-
-fn plain_percent(part: Int, whole: Int) -> Text {
-  "{(100.0 * (F64(part) / F64(whole))).to_fixed(1)}%"
-}
-
-fn plain_savings(logs: [List<Bool>], row: Row) -> Text {
-  (packets, lost) = (logs.sum(slots => slots.size), logs.sum(slots => plain_lost(slots)))
-  saved = plain_saved(logs, row.group, row.spacing)
-  if lost == 0 { return "There's nothing to save." }
-  "The layout saves {saved} of {lost.with_noun("lost reading", "lost readings")} "
-    + "({plain_percent(saved, lost)}), which leaves {plain_percent(lost - saved, packets)} missing."
-}
-
 // Returns a section's lines, with single spaces between their words.
 fn section_of(output: Str, title: Str) -> List<Text> {
   (_, some(rest)) = output.cut_text("\n{title}\n") else panic("every section is printed")
@@ -205,10 +166,6 @@ fn expect_plain_report(slots: [Bool], delay_ms: Int, airtime: Int, withhold: Int
   learning: List<List<Bool>> = [slots[..cut]]
   best = expect_plain_advice(run.stdout, learning, plain_rows(learning, delay_ms, airtime), top)
   expect section_of(run.stdout, "Withheld stretch")[1] == plain_outcome([slots[cut..]], best)
-}
-
-fn plain_outcome(withheld: [List<Bool>], best: Row?) -> Text {
-  best.map(row => plain_savings(withheld, row)) else "There's no layout to test."
 }
 
 // Returns the layout that was recommended.
@@ -389,10 +346,6 @@ test "a spreadsheet's export of that example is refused" with scenarios {
   })
 }
 
-fn strokes(dip: Int, air: Int, count: Int) -> Text {
-  ("x".repeat(dip) + ".".repeat(air)).repeat(count)
-}
-
 fn rhythm_line(log: Str, withhold: Int = 25, interval: Duration = 20ms) -> Text {
   run = run_command(
     "--interval {interval} --max-delay 1s --max-airtime 25 --withhold {withhold}",
@@ -441,30 +394,9 @@ test "a steady practice shows its one rate" with scenarios {
   })
 }
 
-// The lengths of the runs in a log of random bursts. The first run arrived, and the next was lost.
-const random_runs: List<Int> = [
-  125, 18, 3, 1, 73, 8, 45, 3, 38, 6, 35, 2, 23, 4, 52, 32, 120, 5, 24, 2, 2, 1, 26, 3, 20, 14, 30,
-  5, 11, 1, 16, 1, 29, 40, 45, 2, 90, 10, 54, 15, 58, 10, 18, 24, 131, 2, 57, 8, 25, 5, 27, 16, 28,
-  11, 18, 13, 92, 4, 34, 16, 52, 5, 11, 3, 49, 2, 96, 2, 97, 3, 127, 8, 29, 5, 43, 6, 15, 2, 29, 17,
-  40, 1, 69, 8, 96, 2, 55, 1, 43, 2, 11, 13, 5, 5, 77, 2, 10, 13, 22, 8, 2, 3, 8, 7, 4, 19, 2, 8, 1,
-  2, 68, 2, 9, 8, 20, 1, 185, 1, 2, 3, 39, 9, 5, 3, 2, 4, 59, 9, 93, 9, 80, 8, 26, 2, 44, 3, 5, 4,
-  84, 1, 36, 3, 29, 1, 129, 2, 38, 4, 1, 5, 7, 1, 2, 2, 5, 7, 29, 25, 109, 32, 11, 4, 12, 6, 40, 10,
-  50, 2, 22, 5, 1, 1, 22, 1, 52, 2, 5, 2, 11, 2, 30, 4, 15, 7, 10, 15, 132, 8, 23, 5, 35, 1, 22, 5,
-  8, 1, 65, 3, 30, 16, 38, 3, 165, 3, 1, 7, 5, 3, 74, 7, 1, 4, 22, 4, 10, 6, 4, 3, 19, 17, 4, 9, 9,
-  6, 20, 4, 57, 4, 6, 1, 4, 12, 41, 20, 48, 1, 44, 10, 52, 5, 18, 4, 65, 2, 30, 4, 124, 10, 108, 11,
-  15, 2, 27, 2, 23, 7, 101, 6, 69, 1, 18, 37, 7, 4, 3, 1, 91, 27, 42, 1, 15, 2, 45, 7, 24, 5, 5, 5,
-  120, 9, 5, 5, 51, 2, 91, 4, 49, 4, 214, 10, 35, 1, 24, 1, 37, 13, 8, 5, 27, 4, 50, 17, 49, 4, 131,
-  3, 55, 7, 58, 12, 11, 6, 21, 7, 152, 7, 1, 4, 50, 13, 43, 11, 1, 18, 53, 6, 48,
-]
-
 test "random bursts show no rate" with scenarios {
   with_tool(() => {
-    var log = ""
-    for index, length in random_runs {
-      log.add((if index % 2 == 0 { "." } else { "x" }).repeat(length))
-    }
-
-    expect rhythm_line(log) == "None found, in strokes of 250ms to 4s."
+    expect rhythm_line(random_logs.random_bursts()) == "None found, in strokes of 250ms to 4s."
   })
 }
 
@@ -816,15 +748,6 @@ fn run_boat(logs: [List<Bool>], options: Str) -> CommandResult {
   }
 
   run_command(command + options)
-}
-
-fn plain_table(stretches: [List<Bool>], best: Row?) -> List<Text> {
-  List.filled_by(stretches.size, seat => {
-    slots = stretches[seat]
-    lost = plain_lost(slots)
-    saved = best.map(row => transmit(slots, row.group, row.spacing).saved) else 0
-    "seat{seat} {slots.size} {lost} {saved} {plain_percent(lost - saved, slots.size)}"
-  })
 }
 
 test "every layout and count that's printed for a boat is the plain radios'" (

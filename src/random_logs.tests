@@ -82,3 +82,28 @@ pub fn single_losses() -> Text {
     .map(digit => ".".repeat(digit.to_digit(36) else panic("it's a digit")))
     .join("x")
 }
+
+// The lengths of the runs in a log of random bursts. The first run arrived, and the next was lost.
+const random_runs: List<Int> = [
+  125, 18, 3, 1, 73, 8, 45, 3, 38, 6, 35, 2, 23, 4, 52, 32, 120, 5, 24, 2, 2, 1, 26, 3, 20, 14, 30,
+  5, 11, 1, 16, 1, 29, 40, 45, 2, 90, 10, 54, 15, 58, 10, 18, 24, 131, 2, 57, 8, 25, 5, 27, 16, 28,
+  11, 18, 13, 92, 4, 34, 16, 52, 5, 11, 3, 49, 2, 96, 2, 97, 3, 127, 8, 29, 5, 43, 6, 15, 2, 29, 17,
+  40, 1, 69, 8, 96, 2, 55, 1, 43, 2, 11, 13, 5, 5, 77, 2, 10, 13, 22, 8, 2, 3, 8, 7, 4, 19, 2, 8, 1,
+  2, 68, 2, 9, 8, 20, 1, 185, 1, 2, 3, 39, 9, 5, 3, 2, 4, 59, 9, 93, 9, 80, 8, 26, 2, 44, 3, 5, 4,
+  84, 1, 36, 3, 29, 1, 129, 2, 38, 4, 1, 5, 7, 1, 2, 2, 5, 7, 29, 25, 109, 32, 11, 4, 12, 6, 40, 10,
+  50, 2, 22, 5, 1, 1, 22, 1, 52, 2, 5, 2, 11, 2, 30, 4, 15, 7, 10, 15, 132, 8, 23, 5, 35, 1, 22, 5,
+  8, 1, 65, 3, 30, 16, 38, 3, 165, 3, 1, 7, 5, 3, 74, 7, 1, 4, 22, 4, 10, 6, 4, 3, 19, 17, 4, 9, 9,
+  6, 20, 4, 57, 4, 6, 1, 4, 12, 41, 20, 48, 1, 44, 10, 52, 5, 18, 4, 65, 2, 30, 4, 124, 10, 108, 11,
+  15, 2, 27, 2, 23, 7, 101, 6, 69, 1, 18, 37, 7, 4, 3, 1, 91, 27, 42, 1, 15, 2, 45, 7, 24, 5, 5, 5,
+  120, 9, 5, 5, 51, 2, 91, 4, 49, 4, 214, 10, 35, 1, 24, 1, 37, 13, 8, 5, 27, 4, 50, 17, 49, 4, 131,
+  3, 55, 7, 58, 12, 11, 6, 21, 7, 152, 7, 1, 4, 50, 13, 43, 11, 1, 18, 53, 6, 48,
+]
+
+pub fn random_bursts() -> Text {
+  var log = ""
+  for index, length in random_runs {
+    log.add((if index % 2 == 0 { "." } else { "x" }).repeat(length))
+  }
+
+  log
+}

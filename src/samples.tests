@@ -7,6 +7,11 @@ pub fn text_of(slots: [Bool]) -> Text {
   slots.map(arrived => if arrived { "." } else { "x" }).join("")
 }
 
+// Returns the text of `count` clean strokes, which each lose `dip` packets and then receive `air`.
+pub fn strokes(dip: Int, air: Int, count: Int) -> Text {
+  ("x".repeat(dip) + ".".repeat(air)).repeat(count)
+}
+
 pub fn log_of(text: Str) -> PacketLog {
   log_text.parse(text) catch e { panic("{e}") }
 }
