@@ -8,114 +8,27 @@ import ./plain_report {
 import ./random_logs
 import ./samples { Recipe, strokes, text_of, unpack }
 
-const usual = "--interval 10ms --max-delay 120ms --max-airtime 34"
+pub const usual = "--interval 10ms --max-delay 120ms --max-airtime 34"
 
-fn with_tool(scene: fn()) {
+// The reasons for refusing a log.
+pub const unknown_symbol = "expected 1 or . for a received packet, or 0 or x for a lost one"
+pub const too_short = "the log is too short to withhold a stretch and learn from the rest"
+pub const mixed = "mixed spellings: use only 1 and 0, or only . and x"
+pub const columns = "a tab between packets: give each paddle's column as a log of its own"
+
+// Runs a scene on a machine that starts with one file, short.log.
+pub fn with_tool(scene: fn()) {
   scenarios.run(main, autostart: false, files: [("short.log", "..x.\n")], scene)
 }
 
-fn refusal(message: Str) -> CommandResult {
+pub fn refusal(message: Str) -> CommandResult {
   CommandResult { exit_code: 2, stderr: "paddle: {message}\n" }
 }
 
-test "the log comes from a file or from standard input" with scenarios {
-  with_tool(() => {
-    expected = run_command("short.log {usual}")
-    expect expected.exit_code == 0
-    expect expected.stdout.starts_with(
-      "Learning from the first 3 packets (30ms), with 1 lost (33.3%).\n"
-    )
-    expect run_command(usual, input: "1101") == expected
-    expect run_command("- {usual}", input: "1101") == expected
-  })
-}
-
-test "a log that's missing, empty or damaged is refused" with scenarios {
-  with_tool(() => {
-    expect run_command("nowhere {usual}") == refusal("\"nowhere\": no such file or folder")
-    expect run_command(usual, input: each("# nothing\n", "1"))
-      == refusal("the log is too short to withhold a stretch and learn from the rest")
-    expect run_command(usual, input: "11\n1?") == refusal(
-      "line 2, column 2: expected 1 or . for a received packet, or 0 or x for a lost one"
-    )
-  })
-}
-
-const mixed = "mixed spellings: use only 1 and 0, or only . and x"
-
-test "a log is refused at its first packet in the other spelling" with scenarios {
-  (input, place) = each(
-    ("1.0\n1.0\n0.0\n1.0\n1.0\n1.0\n0.0\n1.0\n", "line 1, column 2"),
-    ("# status bytes\r\n  0x01 0x01 0x00 0x01\r\n", "line 2, column 4"),
-    ("..x...X.\r....x...\r...1\r", "line 3, column 4"),
-    ("1101\n11x1\n11?1\n", "line 2, column 3"),
-  )
-  with_tool(() => {
-    expect run_command(usual, input: input) == refusal("{place}: {mixed}")
-  })
-}
-
-const columns = "a tab between packets: give each paddle's column as a log of its own"
-
-test "a spreadsheet with a column for each paddle is refused" with scenarios {
-  input = "1\t1\r\n0\t1\r\n1\t1\r\n1\t0\r\n1\t1\r\n1\t1\r\n0\t1\r\n1\t1\r\n"
-  with_tool(() => {
-    expect run_command(usual, input: input) == refusal("line 1, column 3: {columns}")
-  })
-}
-
-test "a comment that ends with an unusual line break is refused" with scenarios {
-  (input, place) = each(
-    ("..x.....\n# turn\u{2028}xxxx..x.\n", "line 2, column 7"),
-    ("11011111\n11011111 # rest\u{85} 0000\n1.1\n", "line 2, column 16"),
-  )
-  with_tool(() => {
-    expect run_command(usual, input: input)
-      == refusal("{place}: unusual line break: end each line with LF, CR LF or CR")
-  })
-}
-
-test "the same packets get the same report, whatever their spelling and comments" with scenarios {
-  input = each(
-    "# Åsa, 龍舟, box 2… x.x\n1011 1101\n1111 0111 # max. rate\n",
-    "# firmware 1.0\n.x.. ..X.\n.... x... # 10 strokes\n",
-    "# seat\t1\t0\n\t1011 1101\t\r\t\t1111 0111\t# 1\t0\n",
-  )
-  expected = """
-    Learning from the first 12 packets (240ms), with 2 lost (16.7%).
-
-    Bursts
-      2 bursts, in slots: mean 1.0, median 1, 95th percentile 1, longest 1
-      1  2  ##############################
-
-    Rhythm
-      None found, in strokes of 250ms to 4s.
-
-    Good and bad states
-      None found: two states explain the log no better than one does.
-
-    Layouts
-      Tried 4 layouts within 80ms of delay and 50% extra airtime.
-      group  spacing  delay  airtime  saved  of lost
-          4        1   80ms    25.0%      2   100.0%
-          3        1   60ms    33.3%      2   100.0%
-          2        1   40ms    50.0%      2   100.0%
-          2        2   80ms    50.0%      2   100.0%
-
-    Recommendation
-      Groups of 4 readings, spaced 1 slot apart, with one parity packet each.
-      That takes 25.0% extra airtime, and a saved reading is at most 80ms late.
-      The layout saves 2 of 2 lost readings (100.0%), which leaves 0.0% missing.
-
-    Withheld stretch
-      The last 4 packets (80ms), with 1 lost (25.0%).
-      The layout saves 0 of 1 lost reading (0.0%), which leaves 25.0% missing.
-
-    """
-  with_tool(() => {
-    expect run_command("--interval 20ms --max-delay 80ms --max-airtime 50", input: input)
-      == CommandResult { exit_code: 0, stdout: expected }
-  })
+// Returns a section's lines, with single spaces between their words.
+pub fn section_of(output: Str, title: Str) -> List<Text> {
+  (_, some(rest)) = output.cut_text("\n{title}\n") else panic("every section is printed")
+  rest.cut_text("\n\n").0.lines().map(line => line.words().list().join(" "))
 }
 
 // With 3 by 3, a group and its parity meet each dip just once. With 5 by 2, only the odd slots do.
@@ -149,12 +62,6 @@ test "the best layouts are listed, and the first is recommended and tested" with
 type DelayMs = Int where 0 <= it <= 150
 type WholePercent = Int where 0 <= it <= 110
 type FewRows = Int where 1 <= it <= 60
-
-// Returns a section's lines, with single spaces between their words.
-fn section_of(output: Str, title: Str) -> List<Text> {
-  (_, some(rest)) = output.cut_text("\n{title}\n") else panic("every section is printed")
-  rest.cut_text("\n\n").0.lines().map(line => line.words().list().join(" "))
-}
 
 fn expect_plain_report(slots: [Bool], delay_ms: Int, airtime: Int, withhold: Int, top: Int) {
   cut = plain_cut(slots, withhold)
@@ -267,27 +174,6 @@ test "each time that's printed is exactly its slots times the interval" (
       (group, spacing) = (cells[0].to_int() else 0, cells[1].to_int() else 0)
       expect micros_in(cells[2]) == i128(interval) * group * spacing
     }
-  })
-}
-
-test "a limit that's missing or impossible is refused" with scenarios {
-  (options, message) = each(
-    ("--max-delay 1s --max-airtime 25", "--interval"),
-    ("--interval 0s --max-delay 1s --max-airtime 25", "must be more than 0"),
-    ("--interval 1s --max-delay=-1s --max-airtime 25", "--max-delay"),
-    ("--interval 1s --max-delay 1s --max-airtime=-1", "can't be negative"),
-    ("--interval 1s --max-delay 1s --max-airtime 33.335", "--max-airtime"),
-    ("{usual} --withhold 0", "must be from 1 to 99"),
-    ("{usual} --withhold 100", "must be from 1 to 99"),
-    ("{usual} --max-loss 100.01", "--max-loss: must be from 0 to 100"),
-    ("{usual} --max-loss=-0.01", "--max-loss: must be from 0 to 100"),
-    ("{usual} --max-loss 33.335", "--max-loss has to be a number with at most 2 decimal places"),
-    ("{usual} --max-loss 50%", "--max-loss has to be a number"),
-    ("{usual} --top 0", "must be at least 1"),
-  )
-  with_tool(() => {
-    run = run_command("short.log {options}")
-    expect run.exit_code == 2 and run.stdout == "" and run.stderr.contains(message)
   })
 }
 
@@ -681,9 +567,6 @@ test "a boat's tables are printed even if the advice is no parity" with scenario
       == CommandResult { exit_code: 0, stdout: expected }
   })
 }
-
-const unknown_symbol = "expected 1 or . for a received packet, or 0 or x for a lost one"
-const too_short = "the log is too short to withhold a stretch and learn from the rest"
 
 test "the first of a boat's logs that can't be used is refused by name" with scenarios {
   (logs, input, message) = each(
