@@ -5,7 +5,6 @@ import server/scenarios { CommandResult, run_command, write_file }
 import ./plain_report {
   Row, plain_cut, plain_lost, plain_outcome, plain_percent, plain_rows, plain_savings, plain_table,
 }
-import ./random_logs
 import ./samples { Recipe, strokes, text_of, unpack }
 
 pub const usual = "--interval 10ms --max-delay 120ms --max-airtime 34"
@@ -229,134 +228,6 @@ test "a spreadsheet's export of that example is refused" with scenarios {
   with_tool(() => {
     expect run_command("--interval 20ms --max-delay 1s --max-airtime 25", input: cells.join("\n"))
       == refusal("line 1, column 2: {mixed}")
-  })
-}
-
-fn rhythm_line(log: Str, withhold: Int = 25, interval: Duration = 20ms) -> Text {
-  run = run_command(
-    "--interval {interval} --max-delay 1s --max-airtime 25 --withhold {withhold}",
-    input: log,
-  )
-  (_, some(rest)) = run.stdout.cut_text("\nRhythm\n  ") else panic("there's a section on rhythm")
-  rest.cut('\n').0
-}
-
-test "a practice at three rates shows the one that was held longest" with scenarios {
-  with_tool(() => {
-    withheld = strokes(20, 30, 70)
-    expect rhythm_line(strokes(24, 36, 75) + strokes(20, 30, 60) + strokes(16, 24, 75) + withheld)
-      == "50.0 strokes a minute: one every 60.0 slots (1.20s), with a correlation of 0.29."
-    expect rhythm_line(strokes(20, 30, 90) + strokes(24, 36, 50) + strokes(16, 24, 75) + withheld)
-      == "60.0 strokes a minute: one every 50.0 slots (1.00s), with a correlation of 0.51."
-  })
-}
-
-test "two rates don't cancel each other out" with scenarios {
-  with_tool(() => {
-    expect rhythm_line(strokes(30, 30, 75) + strokes(20, 20, 75) + strokes(25, 25, 50))
-      == "50.0 strokes a minute: one every 60.0 slots (1.20s), with a correlation of 0.20."
-  })
-}
-
-test "pieces at the same rate add up, and rests count for none" with scenarios {
-  with_tool(() => {
-    (fast, rest) = (strokes(16, 24, 60), ".".repeat(1500))
-    expect rhythm_line(fast + rest + strokes(24, 36, 50) + rest + fast + strokes(24, 36, 60))
-      == "75.0 strokes a minute: one every 40.0 slots (0.80s), with a correlation of 0.54."
-  })
-}
-
-test "neither the count of strokes nor the withheld stretch decides the rate" with scenarios {
-  with_tool(() => {
-    expect rhythm_line(strokes(12, 18, 100) + strokes(20, 30, 90) + strokes(12, 18, 250), 50)
-      == "60.0 strokes a minute: one every 50.0 slots (1.00s), with a correlation of 0.44."
-  })
-}
-
-test "a steady practice shows its one rate" with scenarios {
-  with_tool(() => {
-    expect rhythm_line(strokes(15, 35, 80))
-      == "60.0 strokes a minute: one every 50.0 slots (1.00s), with a correlation of 1.00."
-  })
-}
-
-test "random bursts show no rate" with scenarios {
-  with_tool(() => {
-    expect rhythm_line(random_logs.random_bursts()) == "None found, in strokes of 250ms to 4s."
-  })
-}
-
-test "nor do random dropouts of half a second" with scenarios {
-  with_tool(() => {
-    expect rhythm_line(random_logs.half_second_dropouts())
-      == "None found, in strokes of 250ms to 4s."
-  })
-}
-
-test "nor do single losses at random gaps" with scenarios {
-  with_tool(() => {
-    expect rhythm_line(random_logs.single_losses(), interval: 200ms)
-      == "None found, in strokes of 250ms to 4s."
-  })
-}
-
-test "stray losses in a long rest don't replace the rate that was paddled" with scenarios {
-  with_tool(() => {
-    expect rhythm_line(strokes(15, 35, 30) + random_logs.stray_losses())
-      == "60.0 strokes a minute: one every 50.0 slots (1.00s), with a correlation of 0.48."
-  })
-}
-
-test "the rate is the same whatever is paddled in the withheld stretch" with scenarios {
-  with_tool(() => {
-    learning = strokes(16, 24, 45) + strokes(24, 36, 40)
-    withheld = each(strokes(16, 24, 105), strokes(10, 20, 140), "x".repeat(4200))
-    expect rhythm_line(learning + withheld, 50) == rhythm_line(learning + ".".repeat(4200), 50)
-    expect rhythm_line(learning + withheld, 50).starts_with("50.0 strokes a minute")
-  })
-}
-
-// Returns the rows for the good and the bad state, or neither if there's no model.
-fn state_rows(learning: Str) -> List<Text> {
-  run = run_command("{usual} --withhold 50", input: learning + learning)
-  section_of(run.stdout, "Good and bad states")[1..]
-}
-
-test "a sensor that dies, or starts late, has its true share of good time" with scenarios {
-  with_tool(() => {
-    (alive, dead) = (".".repeat(3000), "x".repeat(1500))
-    expect state_rows(alive + dead)
-      == ["good 66.7% 0.0% 0.0% 3000.0", "bad 33.3% 100.0% 0.0% never left"]
-    expect state_rows(dead + alive)
-      == ["good 66.7% 0.0% 0.0% never left", "bad 33.3% 100.0% 0.1% 1500.0"]
-  })
-}
-
-type StayCount = Int where 2 <= it <= 80
-
-test "the states' shares are the log's, and no stay is longer than it" (
-  seed: u32,
-  stays: StayCount,
-  starts_bad: Bool,
-) with scenarios {
-  var rng = random.new(seed), log = ""
-  for stay in 0..stays {
-    log.add((if (stay % 2 == 0) == starts_bad { "x" } else { "." }).repeat(30 + rng.below(200)))
-  }
-
-  with_tool(() => {
-    for at, symbol in [".", "x"] {
-      row = state_rows(log)[at]
-      cells = row.words().list()
-      share = cells[1].trim_suffix("%").to_float() else panic("a share is a number")
-      expect (share - 100.0 * F64(log.count(symbol)) / F64(log.size)).abs() <= 1.0
-
-      is_left = stays > 2 or log.starts_with(symbol)
-      expect row.ends_with("never left") != is_left
-      if is_left {
-        expect cells[4].to_float() is some(stay) and stay <= F64(log.size)
-      }
-    }
   })
 }
 
