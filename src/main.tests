@@ -2,10 +2,8 @@
 import random
 import shlex
 import server/scenarios { CommandResult, run_command, write_file }
-import ./plain_report {
-  Row, plain_cut, plain_lost, plain_outcome, plain_percent, plain_rows, plain_savings, plain_table,
-}
-import ./samples { Recipe, strokes, text_of, unpack }
+import ./plain_report { plain_cut, plain_lost, plain_percent }
+import ./samples { Boat, strokes, text_of, unpack, usable_logs }
 
 pub const usual = "--interval 10ms --max-delay 120ms --max-airtime 34"
 
@@ -20,6 +18,17 @@ pub fn with_tool(scene: fn()) {
   scenarios.run(main, autostart: false, files: [("short.log", "..x.\n")], scene)
 }
 
+// Runs the command on logs that are named seat0, seat1 and so on.
+pub fn run_boat(logs: [List<Bool>], options: Str) -> CommandResult {
+  var command = ""
+  for seat, slots in logs {
+    write_file("seat{seat}", text_of(slots))
+    command.add("seat{seat} ")
+  }
+
+  run_command(command + options)
+}
+
 pub fn refusal(message: Str) -> CommandResult {
   CommandResult { exit_code: 2, stderr: "paddle: {message}\n" }
 }
@@ -28,152 +37,6 @@ pub fn refusal(message: Str) -> CommandResult {
 pub fn section_of(output: Str, title: Str) -> List<Text> {
   (_, some(rest)) = output.cut_text("\n{title}\n") else panic("every section is printed")
   rest.cut_text("\n\n").0.lines().map(line => line.words().list().join(" "))
-}
-
-// With 3 by 3, a group and its parity meet each dip just once. With 5 by 2, only the odd slots do.
-test "the best layouts are listed, and the first is recommended and tested" with scenarios {
-  with_tool(() => {
-    run = run_command(
-      "{usual} --top 2 --withhold 20",
-      input: "xxx.........".repeat(20) + "xxxx........".repeat(5),
-    )
-    expect run.exit_code == 0
-    expect run.stdout.ends_with("""
-      Layouts
-        Tried 17 layouts within 120ms of delay and 34% extra airtime.
-        group  spacing  delay  airtime  saved  of lost
-            3        3   90ms    33.3%     60   100.0%
-            5        2  100ms    20.0%     20    33.3%
-
-      Recommendation
-        Groups of 3 readings, spaced 3 slots apart, with one parity packet each.
-        That takes 33.3% extra airtime, and a saved reading is at most 90ms late.
-        The layout saves 60 of 60 lost readings (100.0%), which leaves 0.0% missing.
-
-      Withheld stretch
-        The last 60 packets (600ms), with 20 lost (33.3%).
-        The layout saves 10 of 20 lost readings (50.0%), which leaves 16.7% missing.
-
-      """)
-  })
-}
-
-type DelayMs = Int where 0 <= it <= 150
-type WholePercent = Int where 0 <= it <= 110
-type FewRows = Int where 1 <= it <= 60
-
-fn expect_plain_report(slots: [Bool], delay_ms: Int, airtime: Int, withhold: Int, top: Int) {
-  cut = plain_cut(slots, withhold)
-  limits = "--interval 10ms --max-delay {delay_ms}ms --max-airtime {airtime}"
-  run = run_command("{limits} --withhold {withhold} --top {top}", input: text_of(slots))
-  expect run.exit_code == if cut == 0 { 2 } else { 0 }
-  if cut == 0 { return }
-
-  learning: List<List<Bool>> = [slots[..cut]]
-  best = expect_plain_advice(run.stdout, learning, plain_rows(learning, delay_ms, airtime), top)
-  expect section_of(run.stdout, "Withheld stretch")[1] == plain_outcome([slots[cut..]], best)
-}
-
-// Returns the layout that was recommended.
-fn expect_plain_advice(output: Str, learning: [List<Bool>], tried: [Row], top: Int) -> Row? {
-  listed = tried.first_items(top).filter(row => row.saved > 0)
-  lost = learning.sum(slots => plain_lost(slots))
-  layouts = section_of(output, "Layouts")
-  expect layouts[0].starts_with("Tried {tried.size} layout")
-  expect layouts[min(2, layouts.size)..] == listed.map(row => {
-    "{row.group} {row.spacing} {10 * row.group * row.spacing}ms {plain_percent(1, row.group)} "
-      + "{row.saved} {plain_percent(row.saved, lost)}"
-  })
-
-  advice = section_of(output, "Recommendation")
-  best = listed.first() else {
-    expect advice[0].starts_with("No parity.")
-    return none
-  }
-
-  expect advice[0].starts_with("Groups of {best.group} reading")
-  expect advice[0].contains("spaced {best.spacing} slot")
-  expect advice[1].starts_with("That takes {plain_percent(1, best.group)} extra airtime")
-  expect advice[1].ends_with("at most {10 * best.group * best.spacing}ms late.")
-  expect advice[2] == plain_savings(learning, best)
-  best
-}
-
-test "every layout and count that's printed is the plain radio's" (
-  recipe: Recipe,
-  delay_ms: DelayMs,
-  airtime: WholePercent,
-  withhold: Share,
-  top: FewRows,
-) with scenarios {
-  with_tool(() => expect_plain_report(recipe.slots(), delay_ms, airtime, withhold, top))
-}
-
-test "so are those of a log with many ties, whatever is withheld" with scenarios {
-  ending = each(true, false)
-  slots = List.filled_by(200, slot => if slot < 150 { slot % 47 != 5 } else { ending })
-  with_tool(() => expect_plain_report(slots, 150, 100, 25, 60))
-}
-
-test "it says why when no parity is recommended" with scenarios {
-  with_tool(() => {
-    expect run_command(usual, input: "x".repeat(99)).stdout
-      .contains("No parity. No layout within the limits would have saved")
-    expect run_command(
-      "--interval 10ms --max-delay 30ms --max-airtime 25",
-      input: "x...".repeat(99),
-    ).stdout.contains("No parity. No layout meets both limits")
-  })
-}
-
-test "a very long stretch has its own time" with scenarios {
-  options = "--interval 300000000h --max-delay 300000000h --max-airtime 100"
-  with_tool(() => {
-    output = run_command(options, input: "..x...x.\n").stdout
-    expect output.starts_with("Learning from the first 6 packets (6480000000000s), with 1 lost")
-    expect section_of(output, "Withheld stretch")[0]
-      == "The last 2 packets (2160000000000s), with 1 lost (50.0%)."
-  })
-}
-
-// Reads a time such as 0.3ms or 1.5s, in microseconds.
-fn micros_in(time: Str) -> i128 {
-  (number, places) = if time.ends_with("ms") {
-    (time.trim_suffix("ms"), 3)
-  } else {
-    (time.trim_suffix("s"), 6)
-  }
-
-  (whole, fraction) = number.cut('.')
-  i128.parse(whole + (fraction else "").pad_end(places, '0')) catch _ { panic("it's a time") }
-}
-
-test "each time that's printed is exactly its slots times the interval" (
-  bits: u64,
-  scale: u8,
-  recipe: Recipe,
-) with scenarios {
-  // An interval is from 1us to the longest that there is, and any number of digits is as likely.
-  interval = each(Int((bits >> 4) >> (Int(scale) % 60)) + 1, (1 << 60) - Int(bits >> 32))
-  slots = [false, true, true, true] + recipe.slots()
-  cut = plain_cut(slots, 25)
-  options = "--interval {interval}us --max-delay {min(interval, 1 << 58) * 4}us --max-airtime 100"
-  with_tool(() => {
-    output = run_command(options, input: text_of(slots)).stdout
-    for (line, packets) in [
-      (output[..], cut),
-      (section_of(output, "Withheld stretch")[0][..], slots.size - cut),
-    ] {
-      (_, some(rest)) = line.cut('(') else panic("a stretch has a time")
-      expect micros_in(rest.cut(')').0) == i128(interval) * packets
-    }
-
-    for row in section_of(output, "Layouts").filter(line => line.ends_with("%")) {
-      cells = row.words().list()
-      (group, spacing) = (cells[0].to_int() else 0, cells[1].to_int() else 0)
-      expect micros_in(cells[2]) == i128(interval) * group * spacing
-    }
-  })
 }
 
 // The log was made with a stroke of 42 slots, and a paddle that loses 92% of its packets
@@ -490,50 +353,6 @@ test "names are compared as text, and not by their files or how they're shown" w
       .starts_with("Learning from the first 6 packets of 2 logs")
   })
 }
-
-type Boat = List<Recipe> where 2 <= it.size <= 4
-
-// Runs the command on logs that are named seat0, seat1 and so on.
-fn run_boat(logs: [List<Bool>], options: Str) -> CommandResult {
-  var command = ""
-  for seat, slots in logs {
-    write_file("seat{seat}", text_of(slots))
-    command.add("seat{seat} ")
-  }
-
-  run_command(command + options)
-}
-
-test "every layout and count that's printed for a boat is the plain radios'" (
-  boat: Boat,
-  delay_ms: DelayMs,
-  airtime: WholePercent,
-  withhold: Share,
-  top: FewRows,
-) with scenarios {
-  logs = boat.map(recipe => recipe.slots())
-  learning = logs.map(slots => copy slots[..plain_cut(slots, withhold)])
-  withheld = logs.map(slots => copy slots[plain_cut(slots, withhold)..])
-  limits = "--interval 10ms --max-delay {delay_ms}ms --max-airtime {airtime}"
-  with_tool(() => {
-    run = run_boat(logs, "{limits} --withhold {withhold} --top {top}")
-    if learning.find_where(slots => slots.is_empty()) is some(seat) {
-      expect run == refusal("\"seat{seat}\": {too_short}")
-      return
-    }
-
-    best = expect_plain_advice(run.stdout, learning, plain_rows(learning, delay_ms, airtime), top)
-    expect section_of(run.stdout, "Recommendation").last_items(logs.size)
-      == plain_table(learning, best)
-
-    last_section = section_of(run.stdout, "Withheld stretches")
-    expect last_section[1] == plain_outcome(withheld, best)
-    expect last_section[3..] == plain_table(withheld, best)
-  })
-}
-
-// Two packets are added, so that no log is too short.
-fn usable_logs(boat: Boat) -> List<List<Bool>> { boat.map(recipe => recipe.slots() + [true, true]) }
 
 test "the order of the logs only changes the order of their rows" (boat: Boat, seed: u32)
     with scenarios {

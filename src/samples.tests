@@ -33,3 +33,10 @@ pub fn Recipe.slots(self) -> List<Bool> {
     arrived
   })
 }
+
+pub type Boat = List<Recipe> where 2 <= it.size <= 4
+
+// Two packets are added, so that no log is too short.
+pub fn usable_logs(boat: Boat) -> List<List<Bool>> {
+  boat.map(recipe => recipe.slots() + [true, true])
+}
