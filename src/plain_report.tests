@@ -57,3 +57,9 @@ pub fn plain_table(stretches: [List<Bool>], best: Row?) -> List<Text> {
     "seat{seat} {slots.size} {lost} {saved} {plain_percent(lost - saved, slots.size)}"
   })
 }
+
+pub fn flip_withheld(logs: [List<Bool>]) -> List<List<Bool>> {
+  logs.map(slots => {
+    List.filled_by(slots.size, slot => slots[slot] == (slot < plain_cut(slots, 25)))
+  })
+}
