@@ -115,7 +115,7 @@ test "a link that's worse for a minute at a time has two states" {
     and (model.bad.loss - 0.05).abs() < 0.005
 }
 
-test "so does one whose dips last a single slot" {
+test "a link whose dips last a single slot has two states" {
   expect fit(log_of("x....".repeat(500))) is some(model)
     and model.good.loss < 0.01
     and model.bad.leave > 0.99

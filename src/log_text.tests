@@ -26,7 +26,7 @@ test "a tab anywhere between two packets on a line is refused, at the second" {
   expect parse("{earlier}{start}0\t1") fails Damage { line, column, problem: :several_columns }
 }
 
-test "other tabs are ignored" {
+test "a tab that isn't between two packets on a line is ignored" {
   text = ["\t1 0\t", "\t", " \t 1\t#\t1\t0", "0 #\t", "1\t"].join(each("\n", "\r\n", "\r"))
   expect unpack(parse(text)) == [true, false, true, false, true]
 }
@@ -39,17 +39,17 @@ test "a byte order mark is skipped, and a lone CR ends a comment" {
   expect unpack(parse("\u{feff}# note\r10")) == [true, false]
 }
 
-test "anything else is refused, with its place" {
+test "an unknown symbol is refused, with its place" {
   expect parse("2") fails Damage { line: 1, column: 1, problem: :unknown_symbol }
   expect parse("11\n# ?\n1 1,0") fails Damage { line: 3, column: 4, problem: :unknown_symbol }
 }
 
-test "the place is the same with any kind of line break" {
+test "the damage's place is the same with any kind of line break" {
   text = ["11", "# ?", "", "1 1,0"].join(each("\n", "\r\n", "\r"))
   expect parse(text) fails Damage { line: 4, column: 4, problem: :unknown_symbol }
 }
 
-test "no other byte is taken for a packet or a blank" {
+test "no byte outside the format is taken for a packet or a blank" {
   byte = u8(each(0..256))
   if not "10.xX# \t\r\n".bytes.has(byte) {
     problem: Problem = if byte is 0x0b | 0x0c { :unusual_line_break } else { :unknown_symbol }
@@ -63,7 +63,7 @@ test "an unusual line break is refused at its first byte, wherever it stands" {
   expect parse(text) fails Damage { line: 1, column: before.size + 1, problem: :unusual_line_break }
 }
 
-test "a comment may hold any other bytes, even part of an unusual line break" {
+test "a comment may hold anything but a line break, even part of an unusual one" {
   starts: List<List<u8>> = [[], [0xc2], [0xe2], [0x80], [0xe2, 0x80], [0xe2, 0x81], [0xe3, 0x80]]
   (start, byte) = (each(starts), u8(each(0..256)))
   comment = start + [byte]

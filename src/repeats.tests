@@ -27,7 +27,7 @@ test "several strokes, or half of one, aren't a repeat" {
   expect repeat_in(stroke_of_40.repeat(20), each(20, 80, 120, 160, 200, 280)) is none
 }
 
-test "nor is a rest, in or out of the water" {
+test "a rest, in or out of the water, isn't a repeat" {
   expect repeat_in(each(".", "x").repeat(200), 40) is none
 }
 

@@ -104,7 +104,7 @@ test "logs that are left out have their names and shares shown as in the other t
     """
 }
 
-test "there's no such section if no log is left out" { expect left_out_section([], 50) == "" }
+test "there's no Left out section if no log is left out" { expect left_out_section([], 50) == "" }
 
 test "a limit has no zeros at the end of its decimal places" {
   limits: List<Hundredths> = [0, 0.05, 10, 25.50, 33.33, 100]

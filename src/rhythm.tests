@@ -61,11 +61,11 @@ test "two bursts aren't a rhythm, however quiet the rest of the log is" {
     is none
 }
 
-test "nor are two arrivals in a log that's otherwise lost" {
+test "two arrivals in a log that's otherwise lost aren't a rhythm" {
   expect rhythm_of(log_of(("." + "x".repeat(60)).repeat(2) + "x".repeat(9000))) is none
 }
 
-test "a dozen clean strokes are enough" {
+test "a dozen clean strokes are enough for a rhythm" {
   expect has_period(log_of(("x".repeat(20) + ".".repeat(60)).repeat(12)), 80.0, 0.05)
 }
 
@@ -76,7 +76,7 @@ test "a pattern that's too fast or too slow isn't a stroke" {
   }
 }
 
-test "logs that are too plain, too short or too coarse have none" {
+test "logs that are too plain, too short or too coarse have no rhythm" {
   expect rhythm_of(log_of(each("", "x", "x.", ".x.", "........", "xxxxxxxx"))) is none
   expect rhythm_of(log_of("x...".repeat(50)), 1m) is none
 }
@@ -99,7 +99,7 @@ test "clean pieces at any rates show exactly the one that was held longest" {
   expect shows_a_leading_rate(practice, second, 0.0)
 }
 
-test "so do clean pieces whose strokes are close, or have a common multiple" {
+test "clean pieces whose strokes are close, or have a common multiple, show the leading rate" {
   periods = each([49.0, 50.0, 51.0], [40.0, 50.0, 60.0], [25.0, 50.0, 100.0], [30.0, 45.0, 90.0])
   var practice = Practice.new(each(0..25))
   practice.paddle_pieces(periods, 50, clean)
@@ -119,7 +119,7 @@ test "uneven pieces show the rate that was held longest, to within 3%" {
   expect shows_a_leading_rate(practice, second, 0.03)
 }
 
-test "so do pieces by a ragged crew, or on a noisy link" {
+test "pieces by a ragged crew, or on a noisy link, show the rate that was held longest" {
   style =
     each(Style { ..uneven, unevenness: 0.1 }, Style { ..uneven, loss_under: 0.6, loss_in_air: 0.1 })
   var practice = Practice.new(each(0..30))
@@ -257,7 +257,7 @@ test "no long rest's random losses outweigh 30 seconds of paddling" {
   expect shows_a_leading_rate(practice, 50, 0.03)
 }
 
-test "nor do they hide 30 seconds of slow paddling, which has few strokes to show" {
+test "a long rest's stray losses don't hide the few strokes of 30 seconds of slow paddling" {
   var practice = Practice.new(each(0..20))
   practice.paddle(F64(100 + practice.rng.below(35)), 1500, uneven)
   practice.rest(180_000, 0.02)
@@ -303,7 +303,7 @@ test "any clean practice shows a rate that was paddled" (seed: u32) {
     and practice.held.any(piece => piece.period == shown)
 }
 
-test "so does any uneven one, to within 3%" (seed: u32) {
+test "any uneven practice shows a rate that was paddled, to within 3%" (seed: u32) {
   var practice = Practice.new(seed)
   periods = List.filled_by(4, _ => 60.0 * 50.0 / (40.0 + 70.0 * practice.rng.float()))
   practice.paddle_pieces(periods, 50, uneven)
@@ -332,7 +332,7 @@ test "no pattern that's too fast counts as a rate, though its period falls betwe
   expect period_shown(practice, second) is some(shown) and (shown / stroke - 1.0).abs() <= 0.03
 }
 
-test "strokes are still found with such a pattern all through them" {
+test "strokes are still found with fast interference all through them" {
   var rng = random.new(each(0..25))
   period = 5.0 + 19.0 * rng.float()
   slots = paddling(90.0, 100, seed: 1)

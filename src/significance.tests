@@ -19,7 +19,7 @@ test "a part with no losses, or no arrivals, shows nothing" {
   expect of_repeat(log_of(each(".", "x").repeat(200)), 0, 150, 50) == 0.0
 }
 
-test "nor does one that only goes on for longer than the lag" {
+test "an outage that only goes on for longer than the lag isn't significant" {
   expect of_repeat(log_of(".".repeat(5000) + "x".repeat(5000)), 0, 9950, 50) <= 1.0
 }
 
