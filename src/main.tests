@@ -3,6 +3,7 @@ import server/scenarios { CommandResult, run_command, write_file }
 import ./samples { text_of }
 
 pub const usual = "--interval 10ms --max-delay 120ms --max-airtime 34"
+pub const brief = "--interval 20ms --max-delay 120ms --max-airtime 50 --top 2"
 
 // The reasons for refusing a log.
 pub const unknown_symbol = "expected 1 or . for a received packet, or 0 or x for a lost one"

@@ -2,7 +2,9 @@
 import random
 import shlex
 import server/scenarios { CommandResult, run_command, write_file }
-import /src/main { columns, mixed, refusal, run_boat, too_short, unknown_symbol, usual, with_tool }
+import /src/main {
+  brief, columns, mixed, refusal, run_boat, too_short, unknown_symbol, usual, with_tool,
+}
 import /src/plain_report { flip_withheld }
 import /src/samples { Boat, strokes, usable_logs }
 
@@ -291,5 +293,55 @@ test "turning a boat's withheld stretches inside out only changes the last secti
     output = run_boat(logs, usual).stdout
     (advice, some(_)) = output.cut_text("Withheld stretches") else panic("there's a report")
     expect run_boat(flipped, usual).stdout.starts_with("{advice}Withheld stretches")
+  })
+}
+
+test "one file under two names counts as two paddles" with scenarios {
+  expected = """
+    Learning from the first 72 packets of 3 logs, with 15 lost (20.8%).
+
+    Each paddle alone
+      log      longest burst  strokes a minute  group  spacing  saved
+      a.log                2                 -      3        2      6
+      ./a.log              2                 -      3        2      6
+      b.log                1                 -      5        1      3
+      A layout for each paddle would save 15 readings in all.
+
+    Layouts
+      Tried 8 layouts within 120ms of delay and 50% extra airtime.
+      group  spacing  delay  airtime  saved  of lost
+          2        2   80ms    50.0%     15   100.0%
+          3        2  120ms    33.3%     14    93.3%
+
+    Recommendation
+      Groups of 2 readings, spaced 2 slots apart, with one parity packet each.
+      That takes 50.0% extra airtime, and a saved reading is at most 80ms late.
+      The layout saves 15 of 15 lost readings (100.0%), which leaves 0.0% missing.
+      log      packets  lost  saved  missing
+      a.log         24     6      6     0.0%
+      ./a.log       24     6      6     0.0%
+      b.log         24     3      3     0.0%
+
+    Withheld stretches
+      The last 24 packets of 3 logs, with 5 lost (20.8%).
+      The layout saves 5 of 5 lost readings (100.0%), which leaves 0.0% missing.
+      log      packets  lost  saved  missing
+      a.log          8     2      2     0.0%
+      ./a.log        8     2      2     0.0%
+      b.log          8     1      1     0.0%
+
+    """
+  with_tool(() => {
+    write_file("a.log", strokes(2, 6, 4))
+    write_file("b.log", "...x....".repeat(4))
+    expect run_command("a.log ./a.log b.log {brief}")
+      == CommandResult { exit_code: 0, stdout: expected }
+  })
+}
+
+test "a boat is refused if its standard input has only a comment" with scenarios {
+  with_tool(() => {
+    write_file("a.log", strokes(2, 6, 4))
+    expect run_command("a.log - {brief}", input: "# nothing yet\n") == refusal("\"-\": {too_short}")
   })
 }

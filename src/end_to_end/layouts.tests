@@ -1,5 +1,5 @@
 // The layouts that a report lists and recommends, and their counts, for one log and for a boat.
-import server/scenarios { run_command }
+import server/scenarios { CommandResult, run_command }
 import /src/main { refusal, run_boat, section_of, too_short, usual, with_tool }
 import /src/plain_report {
   Row, plain_cut, plain_lost, plain_outcome, plain_percent, plain_rows, plain_savings, plain_table,
@@ -73,6 +73,47 @@ test "the best layouts are listed, and the first is recommended and tested" with
         The layout saves 10 of 20 lost readings (50.0%), which leaves 16.7% missing.
 
       """)
+  })
+}
+
+test "groups of one reading may be recommended, and a tie goes to the least delay" with scenarios {
+  expected = """
+    Learning from the first 16 packets (320ms), with 5 lost (31.3%).
+
+    Bursts
+      2 bursts, in slots: mean 2.5, median 1, 95th percentile 4, longest 4
+        1  1  ##############################
+      2-3  0
+      4-7  1  ##############################
+
+    Rhythm
+      None found, in strokes of 250ms to 4s.
+
+    Good and bad states
+      None found: two states explain the log no better than one does.
+
+    Layouts
+      Tried 10 layouts within 100ms of delay and 100% extra airtime.
+      group  spacing  delay  airtime  saved  of lost
+          1        3   60ms   100.0%      4    80.0%
+          1        4   80ms   100.0%      4    80.0%
+          1        5  100ms   100.0%      4    80.0%
+
+    Recommendation
+      Groups of 1 reading, spaced 3 slots apart, with one parity packet each.
+      That takes 100.0% extra airtime, and a saved reading is at most 60ms late.
+      The layout saves 4 of 5 lost readings (80.0%), which leaves 6.3% missing.
+
+    Withheld stretch
+      The last 6 packets (120ms), with 0 lost (0.0%).
+      There's nothing to save.
+
+    """
+  with_tool(() => {
+    expect run_command(
+      "--interval 20ms --max-delay 100ms --max-airtime 100 --top 3",
+      input: ".x...xxxx.............\n",
+    ) == CommandResult { exit_code: 0, stdout: expected }
   })
 }
 

@@ -94,3 +94,35 @@ test "the same packets get the same report, whatever their spelling and comments
       == CommandResult { exit_code: 0, stdout: expected }
   })
 }
+
+test "a log with a byte order mark, CR LF and no losses gets a whole report" with scenarios {
+  expected = """
+    Learning from the first 12 packets (240ms), with 0 lost (0.0%).
+
+    Bursts
+      None: no packet was lost.
+
+    Rhythm
+      None found, in strokes of 250ms to 4s.
+
+    Good and bad states
+      None found: two states explain the log no better than one does.
+
+    Layouts
+      Tried 4 layouts within 80ms of delay and 50% extra airtime.
+
+    Recommendation
+      No parity. No layout within the limits would have saved a reading.
+
+    Withheld stretch
+      The last 4 packets (80ms), with 0 lost (0.0%).
+      There's no layout to test.
+
+    """
+  with_tool(() => {
+    expect run_command(
+      "--interval 20ms --max-delay 80ms --max-airtime 50",
+      input: "\u{feff}11111111\r\n11111111\r\n",
+    ) == CommandResult { exit_code: 0, stdout: expected }
+  })
+}

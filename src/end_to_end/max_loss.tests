@@ -1,11 +1,11 @@
 // Leaving logs out with --max-loss.
 import server/scenarios { CommandResult, run_command, write_file }
-import /src/main { refusal, run_boat, section_of, too_short, unknown_symbol, usual, with_tool }
+import /src/main {
+  brief, refusal, run_boat, section_of, too_short, unknown_symbol, usual, with_tool,
+}
 import /src/plain_report { flip_withheld, plain_cut, plain_lost, plain_percent }
 import /src/plan { Share }
 import /src/samples { Boat, strokes, usable_logs }
-
-const brief = "--interval 20ms --max-delay 120ms --max-airtime 50 --top 2"
 
 type LimitUnits = Int where 0 <= it <= 10_000
 
@@ -278,6 +278,53 @@ test "what's said of the logs that are left out is true of them" (
       meant = if is_of_learning { slots[..plain_cut(slots, withhold)] } else { slots[..] }
       expect 10_000 * plain_lost(meant) > limit * meant.size
     }
+  })
+}
+
+test "a sensor that starts late is left out, and one that dies after the cut stays in"
+    with scenarios {
+  expected = """
+    Left out
+      1 log lost more than 50% of the packets before the withheld stretch.
+      log       loses
+      late.log  66.7%
+
+    Learning from the first 48 packets of 2 logs, with 9 lost (18.8%).
+
+    Each paddle alone
+      log       longest burst  strokes a minute  group  spacing  saved
+      dies.log              2                 -      3        2      6
+      b.log                 1                 -      5        1      3
+      A layout for each paddle would save 9 readings in all.
+
+    Layouts
+      Tried 8 layouts within 120ms of delay and 50% extra airtime.
+      group  spacing  delay  airtime  saved  of lost
+          2        2   80ms    50.0%      9   100.0%
+          3        2  120ms    33.3%      8    88.9%
+
+    Recommendation
+      Groups of 2 readings, spaced 2 slots apart, with one parity packet each.
+      That takes 50.0% extra airtime, and a saved reading is at most 80ms late.
+      The layout saves 9 of 9 lost readings (100.0%), which leaves 0.0% missing.
+      log       packets  lost  saved  missing
+      dies.log       24     6      6     0.0%
+      b.log          24     3      3     0.0%
+
+    Withheld stretches
+      The last 48 packets of 2 logs, with 27 lost (56.3%).
+      The layout saves 3 of 27 lost readings (11.1%), which leaves 50.0% missing.
+      log       packets  lost  saved  missing
+      dies.log       24    24      0   100.0%
+      b.log          24     3      3     0.0%
+
+    """
+  with_tool(() => {
+    write_file("dies.log", strokes(2, 6, 3) + "x".repeat(24))
+    write_file("late.log", "x".repeat(16) + ".".repeat(32))
+    write_file("b.log", "...x....".repeat(6))
+    expect run_command("dies.log late.log b.log {brief} --withhold 50 --max-loss 50")
+      == CommandResult { exit_code: 0, stdout: expected }
   })
 }
 

@@ -22,3 +22,18 @@ test "a limit that's missing or impossible is refused" with scenarios {
     expect run.exit_code == 2 and run.stdout == "" and run.stderr.contains(message)
   })
 }
+
+test "a time that isn't a whole number of microseconds is refused" with scenarios {
+  (times, option) = each(
+    ("--interval 7.8125ms --max-delay 1s", "--interval"),
+    ("--interval 1ms --max-delay 7.8125ms", "--max-delay"),
+  )
+  with_tool(() => {
+    run = run_command("{times} --max-airtime 25", input: "..x.....\n")
+    expect run.exit_code == 2 and run.stdout == ""
+    expect run.stderr.contains("{option} has to be a length of time")
+
+    rounded = times.replace("7.8125ms", "7.812ms")
+    expect run_command("{rounded} --max-airtime 25", input: "..x.....\n").exit_code == 0
+  })
+}

@@ -1,5 +1,5 @@
 // The report's section on the rhythm.
-import server/scenarios { run_command }
+import server/scenarios { CommandResult, run_command }
 import /src/main { with_tool }
 import /src/random_logs
 import /src/samples { strokes }
@@ -85,5 +85,46 @@ test "the rate is the same whatever is paddled in the withheld stretch" with sce
     withheld = each(strokes(16, 24, 105), strokes(10, 20, 140), "x".repeat(4200))
     expect rhythm_line(learning + withheld, 50) == rhythm_line(learning + ".".repeat(4200), 50)
     expect rhythm_line(learning + withheld, 50).starts_with("50.0 strokes a minute")
+  })
+}
+
+test "a stroke of three slots shows its rate" with scenarios {
+  expected = """
+    Learning from the first 225 packets (45s), with 75 lost (33.3%).
+
+    Bursts
+      75 bursts, in slots: mean 1.0, median 1, 95th percentile 1, longest 1
+      1  75  ##############################
+
+    Rhythm
+      100.0 strokes a minute: one every 3.0 slots (0.60s), with a correlation of 1.00.
+
+    Good and bad states
+      state  of the time   loses  leaves per slot  mean stay in slots
+      good         66.8%    0.0%            49.7%                 2.0
+      bad          33.2%  100.0%           100.0%                 1.0
+
+    Layouts
+      Tried 4 layouts within 800ms of delay and 50% extra airtime.
+      group  spacing  delay  airtime  saved  of lost
+          2        1  400ms    50.0%     75   100.0%
+          2        2  800ms    50.0%     75   100.0%
+          4        1  800ms    25.0%     19    25.3%
+
+    Recommendation
+      Groups of 2 readings, spaced 1 slot apart, with one parity packet each.
+      That takes 50.0% extra airtime, and a saved reading is at most 400ms late.
+      The layout saves 75 of 75 lost readings (100.0%), which leaves 0.0% missing.
+
+    Withheld stretch
+      The last 75 packets (15s), with 25 lost (33.3%).
+      The layout saves 25 of 25 lost readings (100.0%), which leaves 0.0% missing.
+
+    """
+  with_tool(() => {
+    expect run_command(
+      "--interval 200ms --max-delay 800ms --max-airtime 50",
+      input: strokes(1, 2, 100),
+    ) == CommandResult { exit_code: 0, stdout: expected }
   })
 }
