@@ -57,6 +57,18 @@ pub fn PacketLog.lost_count(self) -> Int {
   @size - @words.sum(word => word.count_ones())
 }
 
+// Returns the share of the `size` slots from `start` that lost their packets.
+pub fn PacketLog.loss_in(self, start: Int, size: Int) -> F64 {
+  (words, shift, whole) = (@words[start / 64..], start % 64, size / 64)
+  rest = window(words[whole], words[whole + 1], shift) & lowest_bits(size % 64)
+  var arrived = rest.count_ones()
+  for i in 0..whole {
+    arrived += window(words[i], words[i + 1], shift).count_ones()
+  }
+
+  F64(size - arrived) / F64(size)
+}
+
 // Returns the slots before `end`, as a log that has nothing of the later ones.
 pub fn PacketLog.before(self, end: Size) -> PacketLog {
   require end <= @size

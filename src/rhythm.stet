@@ -49,7 +49,7 @@ pub fn find(log: PacketLog, bursts: Bursts, interval: Duration) -> Rhythm? {
   overall = overall_period(log, bursts, interval)
   held = pieces.held_longest(find_pieces(log, interval, overall is not none))
   period = try choose(held, overall)
-  Rhythm { period, correlation: correlation(log, loss_of(log), nearest_lag(period)) }
+  Rhythm { period, correlation: correlation(log, log.loss_in(0, log.size), nearest_lag(period)) }
 }
 
 // At several rates, the overall period may be a multiple or a blend of the strokes. So it's only
@@ -134,7 +134,7 @@ fn nearest_lag(period: F64) -> Int { period.round().to_int() else panic("a perio
 fn overall_period(log: PacketLog, bursts: Bursts, interval: Duration) -> F64? {
   // One more lag is needed to see that the correlation falls again.
   longest = min(slowest_stroke / interval + 1, log.size / fewest_repeats)
-  loss = loss_of(log)
+  loss = log.loss_in(0, log.size)
   curve = parallel.filled_by(longest + 1, lag => correlation(log, loss, lag))
   heights = heights_above_trough(curve)
   lag = try first_peak(heights)
@@ -156,8 +156,6 @@ fn flickers(log: PacketLog, start: Int, size: Int) -> Bool {
   bursts = F64(count_differences(log, start, size, 1)) / 2.0
   bursts * least_period > F64(size)
 }
-
-fn loss_of(log: PacketLog) -> F64 { F64(log.lost_count()) / F64(log.size) }
 
 fn correlation(log: PacketLog, loss: F64, lag: Int) -> F64 {
   pairs = log.size - lag

@@ -1,5 +1,5 @@
 // Measures whether a part of the log repeats more than chance would explain.
-import ./packet_log { PacketLog, lowest_bits, window }
+import ./packet_log { PacketLog }
 import ./repeats { count_differences }
 
 // Returns the correlation of the `size` slots from `start` with those `lag` slots later, times the
@@ -8,7 +8,7 @@ import ./repeats { count_differences }
 pub fn of_repeat(log: PacketLog, start: Int, size: Int, lag: Int) -> F64 {
   require start >= 0, size >= 1, lag >= 1, start + size + lag <= log.size
 
-  (early, late) = (loss_in(log, start, size), loss_in(log, start + lag, size))
+  (early, late) = (log.loss_in(start, size), log.loss_in(start + lag, size))
   differ_by_chance = F64(size) * (early * (1.0 - late) + late * (1.0 - early))
   if differ_by_chance == 0.0 { return 0.0 }
 
@@ -21,16 +21,4 @@ pub fn of_repeat(log: PacketLog, start: Int, size: Int, lag: Int) -> F64 {
   runs = F64(count_differences(log, start, size, 1))
   separate = min(runs, 2.0 / 3.0 * F64(size) / (1.0 + 2.0 * squares))
   (1.0 - F64(count_differences(log, start, size, lag)) / differ_by_chance) * separate.sqrt()
-}
-
-// Returns the share of the `size` slots from `start` that lost their packets.
-fn loss_in(log: PacketLog, start: Int, size: Int) -> F64 {
-  (words, shift, whole) = (log.words[start / 64..], start % 64, size / 64)
-  rest = window(words[whole], words[whole + 1], shift) & lowest_bits(size % 64)
-  var arrived = rest.count_ones()
-  for i in 0..whole {
-    arrived += window(words[i], words[i + 1], shift).count_ones()
-  }
-
-  F64(size - arrived) / F64(size)
 }

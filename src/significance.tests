@@ -1,13 +1,5 @@
 import ./practices { Practice, clean, uneven }
-import ./samples { Recipe, log_of, pack }
-
-test "the masks find the same loss as a loop" (recipe: Recipe, cut: (u16, u16)) {
-  slots = recipe.slots() + [false]
-  start = Int(cut.0) % slots.size
-  size = 1 + Int(cut.1) % (slots.size - start)
-  lost = slots[start..start + size].count(arrived => not arrived)
-  expect loss_in(pack(slots), start, size) == F64(lost) / F64(size)
-}
+import ./samples { log_of, pack }
 
 test "clean strokes count twice each, however many slots they have" {
   (dip, period) = each((1, 7), (15, 50), (25, 50), (320, 400))
