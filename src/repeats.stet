@@ -87,6 +87,8 @@ fn trailing_sums(values: [F64], width: Int) -> List<F64> {
   })
 }
 
+pub fn nearest_lag(period: F64) -> Int { period.round().to_int() else panic("a period is finite") }
+
 // Returns how far the tip of a parabola through three points is from the middle one.
 pub fn peak_offset(before: F64, top: F64, after: F64) -> F64 {
   0.5 * (after - before) / ((top - before) + (top - after))

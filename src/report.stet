@@ -11,6 +11,7 @@ import ./plan { Plan, Share, learning_size, withheld_stretch_is_ignored }
 import ./rhythm { Rhythm }
 import ./roster { LeftOut, LossLimit }
 import ./search { Ranking, Trial }
+import ./stroke_range { fastest_stroke, slowest_stroke }
 
 part boat_report
 
@@ -120,10 +121,8 @@ fn histogram(bursts: Bursts) -> Text {
 }
 
 fn rhythm_section(found: Rhythm?, interval: Duration) -> Text {
-  stroke = found else return section(
-    "Rhythm",
-    "None found, in strokes of {rhythm.fastest_stroke} to {rhythm.slowest_stroke}.",
-  )
+  stroke = found
+    else return section("Rhythm", "None found, in strokes of {fastest_stroke} to {slowest_stroke}.")
 
   seconds = stroke.period * interval.float_seconds()
 

@@ -2,6 +2,10 @@
 import ./packet_log { PacketLog }
 import ./repeats { count_differences }
 
+// Both searches for a rate ask for this much, which takes about six clean strokes. It was tuned on
+// made-up logs, like those in rhythm.tests.
+pub const least_significance = 3.3
+
 // Returns the correlation of the `size` slots from `start` with those `lag` slots later, times the
 // root of how many separate things they show. For clean strokes that's the root of twice their
 // number, and for random losses it's seldom over 2.

@@ -2,12 +2,10 @@
 import parallel
 import ./packet_log { PacketLog }
 import ./repeats { Curve, Repeat, reach }
+import ./stroke_range { fewest_slots_timed }
 
 // The slots from `start` to `end` hold a batch of strokes, which repeat `period` slots later.
 pub data Timing { start: Int, end: Int, period: F64, is_exact: Bool }
-
-// A stroke of fewer slots can't be told from chance.
-pub const fewest_slots = 4
 
 // Each window gives one guess at the stroke. It holds three of the slowest strokes, and yet a piece
 // of 30 seconds always covers a whole one, along with the stroke after it.
@@ -23,7 +21,7 @@ pub fn time(
   longest: Int,
   batch: Int,
 ) -> List<Timing> {
-  require shortest >= fewest_slots, batch >= 1
+  require shortest >= fewest_slots_timed, batch >= 1
 
   if longest < shortest { return [] }
   width = window_time * batch / interval

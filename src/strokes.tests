@@ -40,7 +40,7 @@ test "uneven strokes average out to their period, alone or in batches" {
 
 test "timings are in order, whatever the log" (recipe: Recipe, millis: u8) {
   interval = 5ms * (Int(millis) + 1)
-  timings = time(pack(recipe.slots()), interval, fewest_slots, 4s / interval, each(1, 3))
+  timings = time(pack(recipe.slots()), interval, fewest_slots_timed, 4s / interval, each(1, 3))
   expect timings.map(timing => timing.start).is_sorted()
   expect timings.all(timing => 0 <= timing.start < timing.end and timing.period > 0.0)
 }
