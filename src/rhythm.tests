@@ -200,6 +200,16 @@ test "minutes of random bursts have no rhythm, and count for no rate" {
   expect shows_a_leading_rate(practice, 50, 0.03)
 }
 
+// Such a log is correlated at every lag, so only its lack of a clear peak rules a stroke out.
+test "a link that's only worse for a minute at a time has no rhythm" {
+  var practice = Practice.new(each(0..10))
+  for minute in 0..30 {
+    practice.rest(60 * 50, if minute % 2 == 0 { 0.9 } else { 0.02 })
+  }
+
+  expect period_shown(practice, 50) is none
+}
+
 // Chance can mimic a stroke, so this counts how often it does. README.md has larger trials.
 test "of 50 logs of random dropouts, at most one shows a rate" {
   set_time_limit(120s)
