@@ -152,9 +152,13 @@ pub fn are_clear(pieces: [Piece]) -> Bool {
   evidence(pieces) >= max(least_evidence, clear_evidence * F64(timings))
 }
 
+// An uneven piece's margin is this share of its period, plus this many standard errors.
+const margin_share = 0.01
+const margin_errors = 1.25
+
 // Returns the least and the greatest period that the crew may have been holding.
 pub fn Piece.periods(self) -> (F64, F64) {
-  margin = if @is_exact { 0.0 } else { 0.01 * @period + 1.25 * @error }
+  margin = if @is_exact { 0.0 } else { margin_share * @period + margin_errors * @error }
   (@period - margin, @period + margin)
 }
 

@@ -56,14 +56,18 @@ fn heights_above_trough(curve: [F64]) -> List<F64> {
   })
 }
 
+// A hill starts above the first of these shares of the greatest height, and ends below the second.
+const hill_start = 0.45
+const hill_end = 0.25
+
 // Returns the top of the first hill that's nearly half as high as the highest. Later hills are
 // multiples of the period, and one may be higher if the period isn't a whole number of slots.
 fn first_peak(heights: [F64]) -> Int? {
   highest = try heights.max()
-  start = try heights.find_where(height => height > 0.45 * highest)
+  start = try heights.find_where(height => height > hill_start * highest)
   var peak = start
   for lag in start + 1..heights.size {
-    if heights[lag] < 0.25 * highest { break }
+    if heights[lag] < hill_end * highest { break }
     if heights[lag] > heights[peak] { peak = lag }
   }
 

@@ -32,27 +32,37 @@ pub fn time(
     .flat_map(timings => timings)
 }
 
+// The slots that a guess comes from have to hold this many strokes.
+const fewest_strokes = 2
+
+// Each lag that's searched around is less than the one before by one part in this many. A search
+// reaches a quarter each way, so they overlap.
+const step_parts = 6
+
 // Returns the lag at which a window repeats best.
 fn guess(log: PacketLog, start: Int, width: Int, shortest: Int, longest: Int) -> Int? {
   // Near the log's end, half of what's left is kept to compare with.
   size = min(width, (log.size - start) / 2)
-  var near = min(longest, size / 2), found = List<Repeat>()
+  var near = min(longest, size / fewest_strokes), found = List<Repeat>()
   if near < shortest { return none }
   curve = Curve.measure(log, start, size, near)
   while near >= shortest {
     if curve.repeat_near(near) is some(repeat) { found.push(repeat) }
-    near = near * 5 / 6
+    near = near * (step_parts - 1) / step_parts
   }
 
   found.max_by(repeat => repeat.fit)?.lag
 }
+
+// Guesses that are within one part in this many would find the same strokes, so they count as one.
+const same_guess_parts = 12
 
 // If the rate changes in a window, its own guess may be wrong, but its neighbors have both rates.
 fn guesses_around(guesses: [Int?], at: Int) -> List<Int> {
   var distinct = List<Int>()
   for index in [at, at - 1, at + 1] {
     if 0 <= index < guesses.size and guesses[index] is some(lag) {
-      if distinct.all(other => 12 * (other - lag).abs() > lag) { distinct.push(lag) }
+      if distinct.all(other => same_guess_parts * (other - lag).abs() > lag) { distinct.push(lag) }
     }
   }
 
