@@ -1,5 +1,5 @@
 import random
-import ./samples { Recipe, log_of, pack, unpack }
+import ./samples { Recipe, log_of, pack, strokes, unpack }
 
 // The textbook forward-backward pass, a slot at a time.
 fn plain_counts(slots: [Bool], chances: Events) -> (Events, F64) {
@@ -116,7 +116,7 @@ test "a link that's worse for a minute at a time has two states" {
 }
 
 test "a link whose dips last a single slot has two states" {
-  expect fit(log_of("x....".repeat(500))) is some(model)
+  expect fit(log_of(strokes(1, 4, 500))) is some(model)
     and model.good.loss < 0.01
     and model.bad.leave > 0.99
 }

@@ -1,4 +1,4 @@
-import ./samples { Recipe, log_of, pack }
+import ./samples { Recipe, log_of, pack, strokes }
 
 test "the masks count the same differences as a loop" (recipe: Recipe, lag: u16, cut: (u16, u16)) {
   slots = recipe.slots()
@@ -16,7 +16,7 @@ fn repeat_in(text: Str, guess: Int) -> Repeat? {
   Curve.measure(log_of(text), 0, guess, guess).repeat_near(guess)
 }
 
-const stroke_of_40 = "x".repeat(12) + ".".repeat(28)
+const stroke_of_40 = strokes(12, 28, 1)
 
 test "a clean stroke is timed exactly from a rough guess" {
   expect repeat_in(stroke_of_40.repeat(4), each(34..=50))

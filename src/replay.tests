@@ -1,5 +1,5 @@
 import ./plain_radio { transmit }
-import ./samples { Recipe, log_of, pack }
+import ./samples { Recipe, log_of, pack, strokes }
 
 fn saved_in(text: Str, group: Positive, spacing: Positive) -> Int {
   saved(log_of(text), Layout { group, spacing })
@@ -23,9 +23,9 @@ test "spacing spreads a burst over several groups" {
 }
 
 test "a spacing equal to the stroke loses the parity with the reading" {
-  strokes = "xx......".repeat(10)
-  expect saved_in(strokes, 1, 8) == 0
-  expect saved_in(strokes, 1, 4) == 20
+  text = strokes(2, 6, 10)
+  expect saved_in(text, 1, 8) == 0
+  expect saved_in(text, 1, 4) == 20
 }
 
 test "every log of ten slots, with every layout that fits" {

@@ -1,4 +1,4 @@
-import ./samples { log_of }
+import ./samples { log_of, strokes }
 
 test "the histogram starts at the shortest burst, and keeps empty rows after that" {
   expect bursts_section(Bursts.measure(log_of("xx.xxx.xxxxxxxx"))) == """
@@ -39,7 +39,7 @@ test "a model has a row for each state" {
 }
 
 test "a paddle alone has a dash for no rate or layout, and 0 for no burst or saving" {
-  learning = ["xxxx".pad_end(40, '.').repeat(400), "....", "x".repeat(1200)].map(text => Stretch {
+  learning = [strokes(4, 36, 400), "....", "x".repeat(1200)].map(text => Stretch {
     log: log_of(text),
     saved: 0,
   })

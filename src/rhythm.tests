@@ -1,6 +1,6 @@
 import random
 import ./practices { Practice, Style, clean, uneven }
-import ./samples { Recipe, log_of, pack }
+import ./samples { Recipe, log_of, pack, burst_chain, strokes }
 
 fn rhythm_of(log: PacketLog, interval: Duration = 10ms) -> Rhythm? {
   find(log, Bursts.measure(log), interval)
@@ -12,73 +12,11 @@ fn has_period(log: PacketLog, period: F64, within_slots: F64) -> Bool {
     and (rhythm.period - period).abs() <= within_slots
 }
 
-// Each stroke is up to 5% long or short. The paddle is under for 30% of it, and then loses nine
-// packets in ten. In the air it loses one in fifty.
-fn paddling(period: F64, strokes: Int, seed: Int) -> List<Bool> {
-  var rng = random.new(seed), slots = List<Bool>(), start = 0.0
-  for _ in 0..strokes {
-    length = period * (0.95 + 0.1 * rng.float())
-    while F64(slots.size) < start + length {
-      is_under = F64(slots.size) < start + 0.3 * length
-      slots.push(not rng.chance(if is_under { 0.9 } else { 0.02 }))
-    }
-
-    start += length
-  }
-
-  slots
-}
-
-test "a steady stroke is found, and not a multiple of it" {
-  (dip, period) = each((1, 3), (1, 7), (20, 64), (25, 80), (70, 80), (100, 400))
-  log = log_of(("x".repeat(dip) + ".".repeat(period - dip)).repeat(40))
-  expect has_period(log, F64(period), 0.05)
-  expect rhythm_of(log, 1s / period) is some(rhythm) and rhythm.correlation == 1.0
-}
-
-test "a period may fall between two slots" {
-  expect has_period(pack(List.filled_by(2000, slot => 2 * slot % 17 >= 4)), 8.5, 0.05)
-}
-
-test "an uneven stroke on a noisy link is found to within 3%" {
-  period = each(8.3, 31.0, 83.3, 190.0)
-  expect has_period(pack(paddling(period, 80, seed: each(0..5))), period, 0.03 * period)
-}
-
-test "a rest, in or out of the water, doesn't hide the rhythm" {
-  piece = paddling(80.0, 150, seed: 1)
-  expect has_period(pack(piece + List.filled(2000, each(true, false)) + piece), 80.0, 2.4)
-}
-
-test "bursts that come at random have no rhythm" {
-  for seed in 0..200 {
-    expect rhythm_of(pack(Recipe { seed: u32(seed), size: 700 }.slots())) is none
-  }
-}
-
-test "two bursts aren't a rhythm, however quiet the rest of the log is" {
-  expect rhythm_of(log_of(("x".repeat(each(1, 20)) + ".".repeat(60)).repeat(2) + ".".repeat(9000)))
-    is none
-}
-
-test "two arrivals in a log that's otherwise lost aren't a rhythm" {
-  expect rhythm_of(log_of(("." + "x".repeat(60)).repeat(2) + "x".repeat(9000))) is none
-}
-
-test "a dozen clean strokes are enough for a rhythm" {
-  expect has_period(log_of(("x".repeat(20) + ".".repeat(60)).repeat(12)), 80.0, 0.05)
-}
-
-test "a pattern that's too fast or too slow isn't a stroke" {
-  for (period, is_stroke) in [(2, false), (24, false), (25, true), (400, true), (401, false)] {
-    log = log_of(("x".repeat(period / 2) + ".".repeat(period - period / 2)).repeat(40))
-    expect (rhythm_of(log) is not none) == is_stroke
-  }
-}
-
-test "logs that are too plain, too short or too coarse have no rhythm" {
-  expect rhythm_of(log_of(each("", "x", "x.", ".x.", "........", "xxxxxxxx"))) is none
-  expect rhythm_of(log_of("x...".repeat(50)), 1m) is none
+// Returns about `count` uneven strokes.
+fn uneven_strokes(period: F64, count: Int, seed: Int) -> List<Bool> {
+  var practice = Practice.new(seed)
+  practice.paddle(period, (period * F64(count)).to_int() else panic("it's finite"), uneven)
+  practice.slots
 }
 
 fn period_shown(practice: Practice, second: Int) -> F64? {
@@ -89,6 +27,57 @@ fn period_shown(practice: Practice, second: Int) -> F64? {
 fn shows_a_leading_rate(practice: Practice, second: Int, tolerance: F64) -> Bool {
   period_shown(practice, second) is some(shown)
     and practice.leading_periods().any(period => (period / shown - 1.0).abs() <= tolerance)
+}
+
+test "a steady stroke is found, and not a multiple of it" {
+  (dip, period) = each((1, 3), (1, 7), (20, 64), (25, 80), (70, 80), (100, 400))
+  log = log_of(strokes(dip, period - dip, 40))
+  expect has_period(log, F64(period), 0.05)
+  expect rhythm_of(log, 1s / period) is some(rhythm) and rhythm.correlation == 1.0
+}
+
+test "a period may fall between two slots" {
+  expect has_period(pack(List.filled_by(2000, slot => 2 * slot % 17 >= 4)), 8.5, 0.05)
+}
+
+test "an uneven stroke on a noisy link is found to within 3%" {
+  period = each(8.3, 31.0, 83.3, 190.0)
+  expect has_period(pack(uneven_strokes(period, 80, seed: each(0..5))), period, 0.03 * period)
+}
+
+test "a rest, in or out of the water, doesn't hide the rhythm" {
+  piece = uneven_strokes(80.0, 150, seed: 1)
+  expect has_period(pack(piece + List.filled(2000, each(true, false)) + piece), 80.0, 2.4)
+}
+
+test "bursts that come at random have no rhythm" {
+  for seed in 0..200 {
+    expect rhythm_of(pack(Recipe { seed: u32(seed), size: 700 }.slots())) is none
+  }
+}
+
+test "two bursts aren't a rhythm, however quiet the rest of the log is" {
+  expect rhythm_of(log_of(strokes(each(1, 20), 60, 2) + ".".repeat(9000))) is none
+}
+
+test "two arrivals in a log that's otherwise lost aren't a rhythm" {
+  expect rhythm_of(log_of(("." + "x".repeat(60)).repeat(2) + "x".repeat(9000))) is none
+}
+
+test "a dozen clean strokes are enough for a rhythm" {
+  expect has_period(log_of(strokes(20, 60, 12)), 80.0, 0.05)
+}
+
+test "a pattern that's too fast or too slow isn't a stroke" {
+  for (period, is_stroke) in [(2, false), (24, false), (25, true), (400, true), (401, false)] {
+    log = log_of(strokes(period / 2, period - period / 2, 40))
+    expect (rhythm_of(log) is not none) == is_stroke
+  }
+}
+
+test "logs that are too plain, too short or too coarse have no rhythm" {
+  expect rhythm_of(log_of(each("", "x", "x.", ".x.", "........", "xxxxxxxx"))) is none
+  expect rhythm_of(log_of(strokes(1, 3, 50)), 1m) is none
 }
 
 test "clean pieces at any rates show exactly the one that was held longest" {
@@ -171,7 +160,7 @@ test "faint dips in long pieces show the rate that was held longest" {
 }
 
 test "a few clean strokes are timed exactly" {
-  log = log_of(("x".repeat(3) + ".".repeat(each(10, 13, 29))).repeat(each(12..16)) + "xx")
+  log = log_of(strokes(3, each(10, 13, 29), each(12..16)) + "xx")
   expect rhythm_of(log, 20ms) is some(rhythm) and rhythm.period == rhythm.period.round()
 }
 
@@ -183,18 +172,9 @@ test "a piece that's too fast or too slow counts for no rate" {
 }
 
 test "minutes of random bursts have no rhythm, and count for no rate" {
-  var practice = Practice.new(each(0..40)), arrived = true
+  var practice = Practice.new(each(0..40))
   (to_lost, to_arrived) = (0.005 + 0.05 * practice.rng.float(), 0.05 + 0.4 * practice.rng.float())
-  for _ in 0..30_000 {
-    arrived = if arrived {
-      not practice.rng.chance(to_lost)
-    } else {
-      practice.rng.chance(to_arrived)
-    }
-
-    practice.slots.push(arrived)
-  }
-
+  practice.slots = burst_chain(edit practice.rng, 30_000, to_lost, to_arrived)
   expect period_shown(practice, 50) is none
   practice.paddle(45.0, 1500, uneven)
   expect shows_a_leading_rate(practice, 50, 0.03)
@@ -324,7 +304,7 @@ test "any uneven practice shows a rate that was paddled, to within 3%" (seed: u3
 // A Wi-Fi beacon comes every 102.4ms, which is 10.24 slots here.
 test "a beacon that takes a packet ten times a second isn't a stroke" {
   beacon = List.filled_by(12_000, slot => 100 * slot % 1024 >= 100)
-  expect rhythm_of(pack(paddling(90.0, 67, seed: 1) + beacon)) is some(rhythm)
+  expect rhythm_of(pack(uneven_strokes(90.0, 67, seed: 1) + beacon)) is some(rhythm)
     and (rhythm.period - 90.0).abs() < 2.7
   expect rhythm_of(pack(beacon)) is none
 }
@@ -345,7 +325,7 @@ test "no pattern that's too fast counts as a rate, though its period falls betwe
 test "strokes are still found with fast interference all through them" {
   var rng = random.new(each(0..25))
   period = 5.0 + 19.0 * rng.float()
-  slots = paddling(90.0, 100, seed: 1)
+  slots = uneven_strokes(90.0, 100, seed: 1)
   jammed = List.filled_by(slots.size, slot => {
     slots[slot] and (F64(slot) / period).floor() == (F64(slot + 1) / period).floor()
   })

@@ -20,18 +20,25 @@ pub fn pack(slots: [Bool]) -> PacketLog { log_of(text_of(slots)) }
 
 pub fn unpack(log: PacketLog) -> List<Bool> { List.filled_by(log.size, slot => log.arrived(slot)) }
 
+// An arrival is followed by a loss with the chance `to_lost`, and a loss by an arrival with the
+// chance `to_arrived`.
+pub fn burst_chain(edit rng: random.Rng, size: Size, to_lost: F64, to_arrived: F64) -> List<Bool> {
+  var arrived = true
+  List.filled_by(size, _ => {
+    arrived = if arrived { not rng.chance(to_lost) } else { rng.chance(to_arrived) }
+    arrived
+  })
+}
+
 // Generated lists are short, so tests draw the recipe for a log that spans many words.
 pub data Recipe { seed: u32, size: Int where 0 <= it <= 700 }
 
 // The seed also chooses how lossy the log is, and how long its bursts are.
 pub fn Recipe.slots(self) -> List<Bool> {
-  var rng = random.new(@seed), arrived = true
+  var rng = random.new(@seed)
   to_lost = rng.float().powi(3)
   to_arrived = rng.float()
-  List.filled_by(@size, _ => {
-    arrived = if arrived { not rng.chance(to_lost) } else { rng.chance(to_arrived) }
-    arrived
-  })
+  burst_chain(edit rng, @size, to_lost, to_arrived)
 }
 
 pub type Boat = List<Recipe> where 2 <= it.size <= 4

@@ -1,6 +1,6 @@
 import ./limits { Percent }
 import ./plain_radio { transmit }
-import ./samples { Recipe, log_of, pack }
+import ./samples { Recipe, log_of, pack, strokes }
 
 fn layouts_tried(max_delay: Duration, max_airtime: Percent, slots: Size = 100) -> List<(Int, Int)> {
   ranking = rank(log_of(".".repeat(slots)), Limits { interval: 10ms, max_delay, max_airtime })
@@ -22,7 +22,7 @@ test "limits that leave no room, and limits far beyond the log" {
 }
 
 test "the spacing that spans a dip wins" {
-  log = log_of("xxx.........".repeat(20))
+  log = log_of(strokes(3, 9, 20))
   ranking = rank(log, Limits { interval: 10ms, max_delay: 120ms, max_airtime: 34 })
   expect ranking.recommended() is some(best) and best.layout == Layout { group: 3, spacing: 3 }
 }

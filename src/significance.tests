@@ -1,9 +1,9 @@
 import ./practices { Practice, clean, uneven }
-import ./samples { log_of, pack }
+import ./samples { log_of, pack, strokes }
 
 test "clean strokes count twice each, however many slots they have" {
   (dip, period) = each((1, 7), (15, 50), (25, 50), (320, 400))
-  log = log_of(("x".repeat(dip) + ".".repeat(period - dip)).repeat(19))
+  log = log_of(strokes(dip, period - dip, 19))
   expect (of_repeat(log, 0, 18 * period, period) - 6.0).abs() < 0.01
 }
 

@@ -5,7 +5,7 @@ import /src/plain_report {
   Row, plain_cut, plain_lost, plain_outcome, plain_percent, plain_rows, plain_savings, plain_table,
 }
 import /src/plan { Share }
-import /src/samples { Boat, Recipe, text_of }
+import /src/samples { Boat, Recipe, strokes, text_of }
 
 type DelayMs = Int where 0 <= it <= 150
 type WholePercent = Int where 0 <= it <= 110
@@ -51,10 +51,7 @@ fn expect_plain_advice(output: Str, learning: [List<Bool>], tried: [Row], top: I
 // With 3 by 3, a group and its parity meet each dip just once. With 5 by 2, only the odd slots do.
 test "the best layouts are listed, and the first is recommended and tested" with scenarios {
   with_tool(() => {
-    run = run_command(
-      "{usual} --top 2 --withhold 20",
-      input: "xxx.........".repeat(20) + "xxxx........".repeat(5),
-    )
+    run = run_command("{usual} --top 2 --withhold 20", input: strokes(3, 9, 20) + strokes(4, 8, 5))
     expect run.exit_code == 0
     expect run.stdout.ends_with("""
       Layouts
@@ -123,7 +120,7 @@ test "the report says why when no parity is recommended" with scenarios {
       .contains("No parity. No layout within the limits would have saved")
     expect run_command(
       "--interval 10ms --max-delay 30ms --max-airtime 25",
-      input: "x...".repeat(99),
+      input: strokes(1, 3, 99),
     ).stdout.contains("No parity. No layout meets both limits")
   })
 }
