@@ -1,8 +1,6 @@
 import ./plain_radio { transmit }
 import ./plan { Plan }
-import ./samples { Recipe, log_of, pack, unpack }
-
-const roomy = Limits { interval: 10ms, max_delay: 300ms, max_airtime: 50 }
+import ./samples { Recipe, log_of, pack, roomy, unpack }
 
 test "each log is cut, and advised on alone, as in a plan of its own" (
   recipes: [Recipe; 3],

@@ -15,6 +15,12 @@ pub fn plain_cut(slots: [Bool], withhold: Int) -> Int {
   slots.size - (slots.size * withhold).ceil_div(100)
 }
 
+// Each packet of the withheld stretch is lost if it had arrived, and arrives if it had been lost.
+pub fn flip_withheld(slots: [Bool], withhold: Int = 25) -> List<Bool> {
+  cut = plain_cut(slots, withhold)
+  List.filled_by(slots.size, slot => slots[slot] == (slot < cut))
+}
+
 // Returns every layout that fits the longest log, on slots of 10ms, with the best first.
 pub fn plain_rows(logs: [List<Bool>], delay_ms: Int, airtime: Int) -> List<Row> {
   longest = logs.map(slots => slots.size).max() else panic("there's a log")
@@ -55,11 +61,5 @@ pub fn plain_table(stretches: [List<Bool>], best: Row?) -> List<Text> {
     lost = plain_lost(slots)
     saved = best.map(row => transmit(slots, row.group, row.spacing).saved) else 0
     "seat{seat} {slots.size} {lost} {saved} {plain_percent(lost - saved, slots.size)}"
-  })
-}
-
-pub fn flip_withheld(logs: [List<Bool>]) -> List<List<Bool>> {
-  logs.map(slots => {
-    List.filled_by(slots.size, slot => slots[slot] == (slot < plain_cut(slots, 25)))
   })
 }

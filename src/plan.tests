@@ -1,7 +1,6 @@
 import ./plain_radio { transmit }
-import ./samples { Recipe, log_of, pack, unpack }
-
-const roomy = Limits { interval: 10ms, max_delay: 300ms, max_airtime: 50 }
+import ./plain_report { flip_withheld, plain_lost }
+import ./samples { Recipe, log_of, pack, roomy, unpack }
 
 test "the withheld share is rounded up" {
   expect [100, 101, 2, 1].map(slots => learning_size(slots, 25)) == [75, 75, 1, 0]
@@ -15,10 +14,8 @@ test "a parity packet in the withheld stretch doesn't count for the choice" {
 
 test "turning the withheld stretch inside out changes nothing" (recipe: Recipe, withhold: Share) {
   slots = recipe.slots()
-  cut = slots.size - (slots.size * withhold).ceil_div(100)
-  flipped = List.filled_by(slots.size, slot => slots[slot] == (slot < cut))
   expect Plan.make(pack(slots), roomy, withhold).ranking
-    == Plan.make(pack(flipped), roomy, withhold).ranking
+    == Plan.make(pack(flip_withheld(slots, withhold)), roomy, withhold).ranking
 }
 
 test "both counts are what a real receiver rebuilds" (recipe: Recipe, withhold: Share) {
@@ -26,8 +23,7 @@ test "both counts are what a real receiver rebuilds" (recipe: Recipe, withhold: 
   plan = Plan.make(pack(slots), roomy, withhold)
   (learning, withheld) = (unpack(plan.learning), unpack(plan.withheld))
   expect learning + withheld == slots
-  expect plan.learning.lost_count() + plan.withheld.lost_count()
-    == slots.count(arrived => not arrived)
+  expect plan.learning.lost_count() + plan.withheld.lost_count() == plain_lost(slots)
   if plan.ranking.recommended() is some(best) {
     expect best.saved == transmit(learning, best.layout.group, best.layout.spacing).saved
     expect plan.withheld_saved == transmit(withheld, best.layout.group, best.layout.spacing).saved

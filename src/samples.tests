@@ -1,5 +1,6 @@
-// Logs for tests. A plain log is a list of Bools, with true for a packet that arrived.
+// Logs and limits for tests. A plain log is a list of Bools, with true for a packet that arrived.
 import random
+import ./limits { Limits }
 import ./log_text
 import ./packet_log { PacketLog }
 
@@ -47,3 +48,8 @@ pub type Boat = List<Recipe> where 2 <= it.size <= 4
 pub fn usable_logs(boat: Boat) -> List<List<Bool>> {
   boat.map(recipe => recipe.slots() + [true, true])
 }
+
+pub const roomy = Limits { interval: 10ms, max_delay: 300ms, max_airtime: 50 }
+
+// An airtime limit, which may be over 100.
+pub type WholePercent = Int where 0 <= it <= 110

@@ -1,6 +1,6 @@
 import ./limits { Percent }
 import ./plain_radio { transmit }
-import ./samples { Recipe, log_of, pack, strokes }
+import ./samples { Recipe, WholePercent, log_of, pack, strokes }
 
 fn layouts_tried(max_delay: Duration, max_airtime: Percent, slots: Size = 100) -> List<(Int, Int)> {
   ranking = rank(log_of(".".repeat(slots)), Limits { interval: 10ms, max_delay, max_airtime })
@@ -33,7 +33,6 @@ test "no parity is recommended if none would help" {
 }
 
 type DelayMs = Int where 0 <= it <= 100
-type WholePercent = Int where 0 <= it <= 110
 
 test "on a real radio, the choice keeps the limits, and nothing that keeps them does better" (
   recipe: Recipe,

@@ -288,7 +288,7 @@ test "the order of the logs only changes the order of their rows" (boat: Boat, s
 test "turning a boat's withheld stretches inside out only changes the last section" (boat: Boat)
     with scenarios {
   logs = usable_logs(boat)
-  flipped = flip_withheld(logs)
+  flipped = logs.map(slots => flip_withheld(slots))
   with_tool(() => {
     output = run_boat(logs, usual).stdout
     (advice, some(_)) = output.cut_text("Withheld stretches") else panic("there's a report")

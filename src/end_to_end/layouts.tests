@@ -5,10 +5,9 @@ import /src/plain_report {
   Row, plain_cut, plain_lost, plain_outcome, plain_percent, plain_rows, plain_savings, plain_table,
 }
 import /src/plan { Share }
-import /src/samples { Boat, Recipe, strokes, text_of }
+import /src/samples { Boat, Recipe, WholePercent, strokes, text_of }
 
 type DelayMs = Int where 0 <= it <= 150
-type WholePercent = Int where 0 <= it <= 110
 type FewRows = Int where 1 <= it <= 60
 
 fn expect_plain_report(slots: [Bool], delay_ms: Int, airtime: Int, withhold: Int, top: Int) {

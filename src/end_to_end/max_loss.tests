@@ -351,7 +351,8 @@ test "with a loss limit too, the withheld stretches only change the last section
   logs = usable_logs(boat)
   options = "{usual} {max_loss_option(limit)}"
   with_tool(() => {
-    (run, flipped) = (run_boat(logs, options), run_boat(flip_withheld(logs), options))
+    run = run_boat(logs, options)
+    flipped = run_boat(logs.map(slots => flip_withheld(slots)), options)
     expect run.exit_code == flipped.exit_code and run.stderr == flipped.stderr
     expect run.stdout.cut_text("\nWithheld").0 == flipped.stdout.cut_text("\nWithheld").0
   })
