@@ -3,10 +3,10 @@ import ./boat_search { Comparison }
 import ./layout { Layout }
 import ./limits { Limits }
 import ./packet_log { PacketLog }
-import ./plan { Share, learning_size }
 import ./recovery { rebuilt_in_all, rebuilt_readings }
 import ./replay
 import ./search { Trial }
+import ./stretches { Share, learning_part, learning_size, withheld_part }
 
 // `saved` is what the boat's layout saves, which is 0 if none is recommended.
 pub data Stretch { log: PacketLog, saved: Int }
@@ -45,11 +45,11 @@ pub fn BoatPlan.make(logs: [PacketLog], limits: Limits, withhold: Share) -> Boat
     }
   }
 
-  learning = logs.map(log => log.before(learning_size(log.size, withhold)))
+  learning = logs.map(log => learning_part(log, withhold))
   comparison = boat_search.compare(learning, limits)
   choice = comparison.together.recommended()
 
-  withheld = logs.map(log => log.from(learning_size(log.size, withhold)))
+  withheld = logs.map(log => withheld_part(log, withhold))
   BoatPlan {
     learning: replay_each(learning, choice),
     withheld: replay_each(withheld, choice),
@@ -96,15 +96,9 @@ pub proof fn order_only_moves_rows(
     }
   }
 
-  prove identical(
-    logs_of(first.learning),
-    a.map(log => log.before(learning_size(log.size, withhold))),
-  )
-  prove identical(
-    logs_of(second.learning),
-    b.map(log => log.before(learning_size(log.size, withhold))),
-  )
-  permutation_map(a, b, log => log.before(learning_size(log.size, withhold)))
+  prove identical(logs_of(first.learning), a.map(log => learning_part(log, withhold)))
+  prove identical(logs_of(second.learning), b.map(log => learning_part(log, withhold)))
+  permutation_map(a, b, log => learning_part(log, withhold))
   boat_search.order_is_ignored(logs_of(first.learning), logs_of(second.learning), limits)
 }
 

@@ -3,7 +3,7 @@ import cli
 import io
 import ./log_text { Damage }
 import ./packet_log { PacketLog }
-import ./plan { Share, learning_size }
+import ./stretches { Share, learning_size }
 
 pub data TooShort {}
 

@@ -9,9 +9,10 @@ import ./limits { Delay, Interval, Limits, Percent }
 import ./log_files
 import ./log_text
 import ./packet_log { PacketLog }
-import ./plan { Plan, Share }
+import ./plan { Plan }
 import ./report
 import ./roster { LossLimit, Roster }
+import ./stretches { Share }
 
 // Picks the parity layout that would have saved the most readings in a packet-loss log.
 // The log has 1 or . for each received packet, and 0 or x for each lost one.

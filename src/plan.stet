@@ -5,9 +5,7 @@ import ./packet_log { PacketLog }
 import ./recovery { rebuilt_readings }
 import ./replay
 import ./search { Ranking }
-
-// How much of the log's end is withheld, as a percentage.
-pub type Share = Int where 1 <= it <= 99, "must be from 1 to 99"
+import ./stretches { Share, learning_part, learning_size, withheld_part }
 
 pub data Plan {
   learning: PacketLog,
@@ -58,20 +56,12 @@ pub fn Plan.make(log: PacketLog, limits: Limits, withhold: Share) -> Plan {
     recovery.late_parity_saves_nothing(result.learning, other)
   }
 
-  cut = learning_size(log.size, withhold)
-  learning = log.before(cut)
+  learning = learning_part(log, withhold)
   ranking = search.rank(learning, limits)
 
-  withheld = log.from(cut)
+  withheld = withheld_part(log, withhold)
   withheld_saved = ranking.recommended().map(best => replay.saved(withheld, best.layout))
   Plan { learning, withheld, ranking, withheld_saved }
-}
-
-// This rounds down, so at least the share that was asked for is withheld.
-pub fn learning_size(slots: Size, withhold: Share) -> Size {
-  claim 100 * (slots - result - 1) < withhold * slots <= 100 * (slots - result)
-
-  slots * (100 - withhold) / 100
 }
 
 // Two logs that only differ in the withheld stretch get the same ranking, and so the same advice.

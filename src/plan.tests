@@ -2,10 +2,6 @@ import ./plain_radio { transmit }
 import ./plain_report { flip_withheld, plain_lost }
 import ./samples { Recipe, log_of, pack, roomy, unpack }
 
-test "the withheld share is rounded up" {
-  expect [100, 101, 2, 1].map(slots => learning_size(slots, 25)) == [75, 75, 1, 0]
-}
-
 test "a parity packet in the withheld stretch doesn't count for the choice" {
   // Only slots 3 and 4 could have parity for the loss in slot 2.
   plan = Plan.make(log_of("..x..."), roomy, 50)

@@ -7,10 +7,11 @@ import ./channel { Model, State }
 import ./layout { Layout, Positive }
 import ./limits { Hundredths, Limits }
 import ./packet_log { PacketLog }
-import ./plan { Plan, Share, learning_size, withheld_stretch_is_ignored }
+import ./plan { Plan, withheld_stretch_is_ignored }
 import ./rhythm { Rhythm }
 import ./roster { LeftOut, LossLimit }
 import ./search { Ranking, Trial }
+import ./stretches { Share, learning_size }
 import ./stroke_range { fastest_stroke, slowest_stroke }
 
 part boat_report

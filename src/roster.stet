@@ -2,7 +2,7 @@
 import ./boat_plan { learn_the_same }
 import ./limits { Hundredths, hundred_percent_units }
 import ./packet_log { PacketLog }
-import ./plan { Share, learning_size }
+import ./stretches { Share, learning_part, learning_size }
 
 pub type LossLimit = Hundredths where 0 <= it <= 100, "must be from 0 to 100"
 
@@ -76,8 +76,8 @@ pub fn Roster.make(
         == names[..at].count(given => given == name)
     }
 
-    packets = learning_size(log.size, withhold)
-    lost = log.before(packets).lost_count()
+    learning = learning_part(log, withhold)
+    (packets, lost) = (learning.size, learning.lost_count())
     prove lost == lost_while_learning(log, withhold)
     if lost * hundred_percent_units > packets * max_loss.units {
       roster.left_out.push(LeftOut { name: names[at], packets, lost })

@@ -4,8 +4,8 @@ import /src/main { refusal, run_boat, section_of, too_short, usual, with_tool }
 import /src/plain_report {
   Row, plain_cut, plain_lost, plain_outcome, plain_percent, plain_rows, plain_savings, plain_table,
 }
-import /src/plan { Share }
 import /src/samples { Boat, Recipe, WholePercent, strokes, text_of }
+import /src/stretches { Share }
 
 type DelayMs = Int where 0 <= it <= 150
 type FewRows = Int where 1 <= it <= 60

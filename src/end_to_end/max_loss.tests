@@ -4,8 +4,8 @@ import /src/main {
   brief, refusal, run_boat, section_of, too_short, unknown_symbol, usual, with_tool,
 }
 import /src/plain_report { flip_withheld, plain_cut, plain_lost, plain_percent }
-import /src/plan { Share }
 import /src/samples { Boat, strokes, usable_logs }
+import /src/stretches { Share }
 
 type LimitUnits = Int where 0 <= it <= 10_000
 
