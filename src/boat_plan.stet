@@ -3,13 +3,9 @@ import ./boat_search { Comparison }
 import ./layout { Layout }
 import ./limits { Limits }
 import ./packet_log { PacketLog }
-import ./recovery { rebuilt_in_all, rebuilt_readings }
-import ./replay
+import ./recovery { rebuilt_in_all }
 import ./search { Trial }
-import ./stretches { Share, learning_part, learning_size, withheld_part }
-
-// `saved` is what the boat's layout saves, which is 0 if none is recommended.
-pub data Stretch { log: PacketLog, saved: Int }
+import ./stretches { Share, Stretch, learning_part, learning_size, withheld_part }
 
 // The stretches are in the order of their logs.
 pub data BoatPlan { learning: List<Stretch>, withheld: List<Stretch>, comparison: Comparison }
@@ -27,14 +23,12 @@ pub fn BoatPlan.make(logs: [PacketLog], limits: Limits, withhold: Share) -> Boat
   claim identical(result.comparison, boat_search.compare(logs_of(result.learning), limits))
 
   // Each count is what that paddle's receiver would have rebuilt, and they add up to the boat's.
+  claim every stretch in result.learning + result.withheld {
+    stretch.has_exact_count(result.comparison.together.recommended())
+  }
+
   claim if result.comparison.together.recommended() is some(best) {
-    limits.allows(best.layout)
-      and best.saved == result.learning.sum(stretch => stretch.saved)
-      and every stretch in result.learning + result.withheld {
-        stretch.saved == rebuilt_readings(stretch.log, best.layout)
-      }
-  } else {
-    every stretch in result.learning + result.withheld { stretch.saved == 0 }
+    limits.allows(best.layout) and best.saved == result.learning.sum(stretch => stretch.saved)
   }
 
   // Nothing within the limits would have rebuilt more.
@@ -61,17 +55,11 @@ spec fn logs_of(stretches: [Stretch]) -> [PacketLog] { stretches.map(stretch => 
 
 fn replay_each(logs: [PacketLog], choice: Trial?) -> List<Stretch> {
   claim identical(logs_of(result), logs)
-  claim every stretch in result {
-    stretch.saved
-      == if choice is some(best) { rebuilt_readings(stretch.log, best.layout) } else { 0 }
-  }
-
+  claim every stretch in result { stretch.has_exact_count(choice) }
   claim result.sum(stretch => stretch.saved)
     == if choice is some(best) { rebuilt_in_all(logs, best.layout) } else { 0 }
 
-  logs.map(log => {
-    Stretch { log, saved: if choice is some(best) { replay.saved(log, best.layout) } else { 0 } }
-  })
+  logs.map(log => Stretch.replay(log, choice))
 }
 
 // In another order, the logs get the same ranking, and each log gets the same results as before.

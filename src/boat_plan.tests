@@ -10,7 +10,7 @@ test "each log is cut, and advised on alone, as in a plan of its own" (
   boat = BoatPlan.make(logs, roomy, withhold)
   for at, log in logs {
     own = Plan.make(log, roomy, withhold)
-    expect boat.learning[at].log == own.learning and boat.withheld[at].log == own.withheld
+    expect boat.learning[at].log == own.learning.log and boat.withheld[at].log == own.withheld.log
     expect boat.comparison.alone[at] == own.ranking.recommended()
   }
 }

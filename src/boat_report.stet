@@ -84,10 +84,9 @@ fn boat_withheld_section(withheld: [Stretch], choice: Trial?, names: [Text]) -> 
   claim never uses rhythm.find
   claim never uses search.rank
 
-  saved = choice.map(_ => withheld.sum(stretch => stretch.saved))
   section(
     "Withheld stretches",
-    "The last {boat_losses(withheld)}\n{outcome(saved, boat_totals(withheld))}\n"
+    "The last {boat_losses(withheld)}\n{outcome(choice, boat_totals(withheld))}\n"
       + stretches_table(withheld, names),
   )
 }
@@ -95,13 +94,13 @@ fn boat_withheld_section(withheld: [Stretch], choice: Trial?, names: [Text]) -> 
 fn stretches_table(stretches: [Stretch], names: [Text]) -> Text {
   var rows: List<List<Text>> = [["log", "packets", "lost", "saved", "missing"]]
   for at, stretch in stretches {
-    Totals { packets, lost } = totals_of(stretch.log)
+    Totals { packets, lost, saved } = totals_of(stretch)
     rows.push([
       shown_name(names[at]),
       packets.with_commas(),
       lost.with_commas(),
-      stretch.saved.with_commas(),
-      percent(lost - stretch.saved, packets),
+      saved.with_commas(),
+      percent(lost - saved, packets),
     ])
   }
 
@@ -109,7 +108,7 @@ fn stretches_table(stretches: [Stretch], names: [Text]) -> Text {
 }
 
 fn boat_losses(stretches: [Stretch]) -> Text {
-  Totals { packets, lost } = boat_totals(stretches)
+  Totals { packets, lost, .. } = boat_totals(stretches)
   "{counted(packets, "packet")} of {counted(stretches.size, "log")}, "
     + "with {lost.with_commas()} lost ({percent(lost, packets)})."
 }
@@ -118,6 +117,7 @@ fn boat_totals(stretches: [Stretch]) -> Totals {
   Totals {
     packets: stretches.sum(stretch => stretch.log.size),
     lost: stretches.sum(stretch => stretch.log.lost_count()),
+    saved: stretches.sum(stretch => stretch.saved),
   }
 }
 

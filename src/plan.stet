@@ -3,28 +3,21 @@ import ./layout { Layout }
 import ./limits { Limits }
 import ./packet_log { PacketLog }
 import ./recovery { rebuilt_readings }
-import ./replay
 import ./search { Ranking }
-import ./stretches { Share, learning_part, learning_size, withheld_part }
+import ./stretches { Share, Stretch, learning_part, learning_size, withheld_part }
 
-pub data Plan {
-  learning: PacketLog,
-  withheld: PacketLog,
-  ranking: Ranking,
-  withheld_saved: Int?,  // This is none if no layout is recommended.
-}
+pub data Plan { learning: Stretch, withheld: Stretch, ranking: Ranking }
 
-// Each stretch is replayed as a log of its own, so no group reaches across the cut.
 pub fn Plan.make(log: PacketLog, limits: Limits, withhold: Share) -> Plan {
   // Each slot is in exactly one of the stretches.
-  claim result.learning.size == learning_size(log.size, withhold)
-  claim result.learning.size + result.withheld.size == log.size
-  claim every slot in 0..result.learning.size { result.learning.arrived(slot) == log.arrived(slot) }
-  claim every slot in 0..result.withheld.size {
-    result.withheld.arrived(slot) == log.arrived(result.learning.size + slot)
+  spec cut = learning_size(log.size, withhold)
+  claim result.learning.log.size == cut and result.withheld.log.size == log.size - cut
+  claim every slot in 0..cut { result.learning.log.arrived(slot) == log.arrived(slot) }
+  claim every slot in 0..log.size - cut {
+    result.withheld.log.arrived(slot) == log.arrived(cut + slot)
   }
 
-  claim result.ranking == search.rank(result.learning, limits)
+  claim result.ranking == search.rank(result.learning.log, limits)
   claim if result.ranking.recommended() is some(best) {
     limits.allows(best.layout)
       and every trial in result.ranking.trials { trial.saved <= best.saved }
@@ -38,30 +31,29 @@ pub fn Plan.make(log: PacketLog, limits: Limits, withhold: Share) -> Plan {
   }
 
   // Both counts are what a receiver would have rebuilt with the recommended layout.
+  claim result.learning.has_exact_count(result.ranking.recommended())
+  claim result.withheld.has_exact_count(result.ranking.recommended())
   claim if result.ranking.recommended() is some(best) {
-    best.saved == rebuilt_readings(result.learning, best.layout)
-      and best.saved > 0
-      and result.withheld_saved is some(count)
-      and count == rebuilt_readings(result.withheld, best.layout)
-  } else {
-    result.withheld_saved is none
+    best.saved == result.learning.saved and best.saved > 0
   }
 
   // Nothing within the limits would have rebuilt more, whether it was tried or not.
   claim every other: Layout {
     if limits.allows(other) {
-      rebuilt_readings(result.learning, other) <= (result.ranking.recommended()?.saved else 0)
+      rebuilt_readings(result.learning.log, other) <= result.learning.saved
     }
   } by {
-    recovery.late_parity_saves_nothing(result.learning, other)
+    recovery.late_parity_saves_nothing(result.learning.log, other)
   }
 
   learning = learning_part(log, withhold)
   ranking = search.rank(learning, limits)
-
-  withheld = withheld_part(log, withhold)
-  withheld_saved = ranking.recommended().map(best => replay.saved(withheld, best.layout))
-  Plan { learning, withheld, ranking, withheld_saved }
+  choice = ranking.recommended()
+  Plan {
+    learning: Stretch { log: learning, saved: choice?.saved else 0 },
+    withheld: Stretch.replay(withheld_part(log, withhold), choice),
+    ranking,
+  }
 }
 
 // Two logs that only differ in the withheld stretch get the same ranking, and so the same advice.

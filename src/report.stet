@@ -1,6 +1,6 @@
 // Words the results for the terminal.
 import unicode
-import ./boat_plan { BoatPlan, Stretch }
+import ./boat_plan { BoatPlan }
 import ./boat_search { Comparison }
 import ./bursts { Bursts }
 import ./channel { Model, State }
@@ -11,7 +11,7 @@ import ./plan { Plan, withheld_stretch_is_ignored }
 import ./rhythm { Rhythm }
 import ./roster { LeftOut, LossLimit }
 import ./search { Ranking, Trial }
-import ./stretches { Share, learning_size }
+import ./stretches { Share, Stretch, learning_size }
 import ./stroke_range { fastest_stroke, slowest_stroke }
 
 part boat_report
@@ -19,14 +19,16 @@ part boat_report
 const widest_bar = 30
 
 // The counts of one stretch, or of several together.
-data Totals { packets: Int, lost: Int }
+data Totals { packets: Int, lost: Int, saved: Int }
 
-fn totals_of(log: PacketLog) -> Totals { Totals { packets: log.size, lost: log.lost_count() } }
+fn totals_of(stretch: Stretch) -> Totals {
+  Totals { packets: stretch.log.size, lost: stretch.log.lost_count(), saved: stretch.saved }
+}
 
 // Lists at most `top` layouts.
 pub fn write(plan: Plan, limits: Limits, top: Positive) -> Text {
   advice(plan.learning, plan.ranking, limits, top)
-    + withheld_section(plan.withheld, plan.withheld_saved, limits)
+    + withheld_section(plan.withheld, plan.ranking.recommended(), limits)
 }
 
 // Whatever a log's withheld stretch is changed to, the report is the same up to its last section.
@@ -48,20 +50,21 @@ pub fn keeps_its_advice(
   (before, after) = (Plan.make(log, limits, withhold), Plan.make(changed, limits, withhold))
   proof withheld_stretch_is_ignored(log, changed, limits, withhold)
   first_advice = advice(before.learning, before.ranking, limits, top)
-  last_section = withheld_section(after.withheld, after.withheld_saved, limits)
+  last_section = withheld_section(after.withheld, before.ranking.recommended(), limits)
   report = write(after, limits, top)
   proof_only(report == first_advice + last_section)
 }
 
 // All of the report but its last section. It isn't given the withheld stretch.
-fn advice(learning: PacketLog, ranking: Ranking, limits: Limits, top: Positive) -> Text {
-  bursts = Bursts.measure(learning)
-  "Learning from the first {losses(learning, limits)}\n"
+fn advice(learning: Stretch, ranking: Ranking, limits: Limits, top: Positive) -> Text {
+  totals = totals_of(learning)
+  bursts = Bursts.measure(learning.log)
+  "Learning from the first {losses(totals, limits)}\n"
     + bursts_section(bursts)
-    + rhythm_section(rhythm.find(learning, bursts, limits.interval), limits.interval)
-    + model_section(channel.fit(learning))
-    + layouts_section(ranking, learning.lost_count(), limits, top)
-    + section("Recommendation", recommendation(ranking, totals_of(learning), limits, "this log"))
+    + rhythm_section(rhythm.find(learning.log, bursts, limits.interval), limits.interval)
+    + model_section(channel.fit(learning.log))
+    + layouts_section(ranking, totals.lost, limits, top)
+    + section("Recommendation", recommendation(ranking, totals, limits, "this log"))
 }
 
 // This goes in front of a report, so it ends with a blank line.
@@ -189,7 +192,7 @@ fn layouts_section(ranking: Ranking, lost: Int, limits: Limits, top: Positive) -
 // `source` is what to call the log or the logs.
 fn recommendation(ranking: Ranking, totals: Totals, limits: Limits, source: Str) -> Text {
   if ranking.recommended() is some(best) {
-    describe(best.layout, limits) + savings(best.saved, totals)
+    describe(best.layout, limits) + savings(totals)
   } else if ranking.trials.is_empty() {
     "No parity. No layout meets both limits and is short enough to replay on {source}."
   } else {
@@ -197,16 +200,17 @@ fn recommendation(ranking: Ranking, totals: Totals, limits: Limits, source: Str)
   }
 }
 
-fn withheld_section(log: PacketLog, saved: Int?, limits: Limits) -> Text {
+fn withheld_section(withheld: Stretch, choice: Trial?, limits: Limits) -> Text {
   // The one section that sees the withheld stretch finds no rate and chooses no layout.
   claim never uses rhythm.find
   claim never uses search.rank
 
-  section("Withheld stretch", "The last {losses(log, limits)}\n{outcome(saved, totals_of(log))}")
+  totals = totals_of(withheld)
+  section("Withheld stretch", "The last {losses(totals, limits)}\n{outcome(choice, totals)}")
 }
 
-fn outcome(saved: Int?, totals: Totals) -> Text {
-  if saved is some(count) { savings(count, totals) } else { "There's no layout to test." }
+fn outcome(choice: Trial?, totals: Totals) -> Text {
+  if choice is none { "There's no layout to test." } else { savings(totals) }
 }
 
 fn describe(layout: Layout, limits: Limits) -> Text {
@@ -218,10 +222,10 @@ fn describe(layout: Layout, limits: Limits) -> Text {
     + "That takes {airtime} extra airtime, and a saved reading is at most {wait} late.\n"
 }
 
-fn losses(log: PacketLog, limits: Limits) -> Text {
-  lost = log.lost_count()
-  "{counted(log.size, "packet")} ({time_of(log.size, limits.interval)}), "
-    + "with {lost.with_commas()} lost ({percent(lost, log.size)})."
+fn losses(totals: Totals, limits: Limits) -> Text {
+  Totals { packets, lost, .. } = totals
+  "{counted(packets, "packet")} ({time_of(packets, limits.interval)}), "
+    + "with {lost.with_commas()} lost ({percent(lost, packets)})."
 }
 
 // This is worded as a Duration is, but a stretch can last longer than one can hold.
@@ -233,8 +237,8 @@ fn time_of(slots: Size, interval: Duration) -> Text {
   "{seconds.without_trailing_zeros()}s"
 }
 
-fn savings(saved: Int, totals: Totals) -> Text {
-  Totals { packets, lost } = totals
+fn savings(totals: Totals) -> Text {
+  Totals { packets, lost, saved } = totals
   if lost == 0 { return "There's nothing to save." }
   "The layout saves {saved.with_commas()} of {counted(lost, "lost reading")} "
     + "({percent(saved, lost)}), which leaves {percent(lost - saved, packets)} missing."
