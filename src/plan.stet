@@ -18,16 +18,13 @@ pub fn Plan.make(log: PacketLog, limits: Limits, withhold: Share) -> Plan {
   }
 
   claim result.ranking == search.rank(result.learning.log, limits)
+
+  // The recommended layout beats every other. There's one unless no layout saves a reading.
   claim if result.ranking.recommended() is some(best) {
     limits.allows(best.layout)
-      and every trial in result.ranking.trials { trial.saved <= best.saved }
+      and every trial in result.ranking.trials { trial == best or best.beats(trial) }
   } else {
     every trial in result.ranking.trials { trial.saved <= 0 }
-  }
-
-  // The recommended layout wins its ties too.
-  claim if result.ranking.recommended() is some(best) {
-    every trial in result.ranking.trials { trial == best or best.beats(trial) }
   }
 
   // Both counts are what a receiver would have rebuilt with the recommended layout.

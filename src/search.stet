@@ -32,9 +32,7 @@ pub fn rank(log: PacketLog, limits: Limits) -> Ranking {
     }
   }
 
-  claim every trial in result.trials { trial.saved <= result.trials[0].saved }
-
-  // Each trial beats all that follow it, so no layout is there twice.
+  // Each trial beats all that follow it, so the first saves the most, and none is there twice.
   claim every later, trial in result.trials {
     every earlier in 0..later { result.trials[earlier].beats(trial) }
   }
