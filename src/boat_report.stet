@@ -4,6 +4,7 @@ part of report
 // `names` has the logs' names, in the plan's order.
 pub fn write_boat(plan: BoatPlan, names: [Text], limits: Limits, top: Positive) -> Text {
   boat_advice(plan.learning, plan.comparison, names, limits, top)
+    + "\n"
     + boat_withheld_section(plan.withheld, plan.comparison.together.recommended(), names)
 }
 
@@ -27,7 +28,7 @@ pub fn boat_keeps_its_advice(
   choice = before.comparison.together.recommended()
   last_section = boat_withheld_section(after.withheld, choice, names)
   report = write_boat(after, names, limits, top)
-  proof_only(report == first_advice + last_section)
+  proof_only(report == first_advice + "\n" + last_section)
 }
 
 // All of the report but its last section. It isn't given the withheld stretches.
@@ -40,10 +41,13 @@ fn boat_advice(
 ) -> Text {
   totals = boat_totals(learning)
   recommended = recommendation(comparison.together, totals, limits, "these logs")
-  "Learning from the first {boat_losses(learning)}\n"
-    + alone_section(learning, comparison.alone, names, limits.interval)
-    + layouts_section(comparison.together, totals.lost, limits, top)
-    + section("Recommendation", "{recommended}\n{stretches_table(learning, names)}")
+  sections = [
+    "Learning from the first {boat_losses(learning)}\n",
+    alone_section(learning, comparison.alone, names, limits.interval),
+    layouts_section(comparison.together, totals.lost, limits, top),
+    section("Recommendation", "{recommended}\n{stretches_table(learning, names)}"),
+  ]
+  sections.join("\n")
 }
 
 fn alone_section(
@@ -108,9 +112,7 @@ fn stretches_table(stretches: [Stretch], names: [Text]) -> Text {
 }
 
 fn boat_losses(stretches: [Stretch]) -> Text {
-  Totals { packets, lost, .. } = boat_totals(stretches)
-  "{counted(packets, "packet")} of {counted(stretches.size, "log")}, "
-    + "with {lost.with_commas()} lost ({percent(lost, packets)})."
+  losses(boat_totals(stretches), "of {counted(stretches.size, "log")}")
 }
 
 fn boat_totals(stretches: [Stretch]) -> Totals {

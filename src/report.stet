@@ -28,6 +28,7 @@ fn totals_of(stretch: Stretch) -> Totals {
 // Lists at most `top` layouts.
 pub fn write(plan: Plan, limits: Limits, top: Positive) -> Text {
   advice(plan.learning, plan.ranking, limits, top)
+    + "\n"
     + withheld_section(plan.withheld, plan.ranking.recommended(), limits)
 }
 
@@ -52,19 +53,22 @@ pub fn keeps_its_advice(
   first_advice = advice(before.learning, before.ranking, limits, top)
   last_section = withheld_section(after.withheld, before.ranking.recommended(), limits)
   report = write(after, limits, top)
-  proof_only(report == first_advice + last_section)
+  proof_only(report == first_advice + "\n" + last_section)
 }
 
 // All of the report but its last section. It isn't given the withheld stretch.
 fn advice(learning: Stretch, ranking: Ranking, limits: Limits, top: Positive) -> Text {
   totals = totals_of(learning)
   bursts = Bursts.measure(learning.log)
-  "Learning from the first {losses(totals, limits)}\n"
-    + bursts_section(bursts)
-    + rhythm_section(rhythm.find(learning.log, bursts, limits.interval), limits.interval)
-    + model_section(channel.fit(learning.log))
-    + layouts_section(ranking, totals.lost, limits, top)
-    + section("Recommendation", recommendation(ranking, totals, limits, "this log"))
+  sections = [
+    "Learning from the first {stretch_losses(totals, limits)}\n",
+    bursts_section(bursts),
+    rhythm_section(rhythm.find(learning.log, bursts, limits.interval), limits.interval),
+    model_section(channel.fit(learning.log)),
+    layouts_section(ranking, totals.lost, limits, top),
+    section("Recommendation", recommendation(ranking, totals, limits, "this log")),
+  ]
+  sections.join("\n")
 }
 
 // This goes in front of a report, so it ends with a blank line.
@@ -79,7 +83,7 @@ pub fn left_out_section(left_out: [LeftOut], max_loss: LossLimit) -> Text {
   }
 
   reason = "{counted(left_out.size, "log")} {over_limit(max_loss)}."
-  section("Left out", "{reason}\n{unicode.format_table(rows, [:left, :right])}").trim_start() + "\n"
+  section("Left out", "{reason}\n{unicode.format_table(rows, [:left, :right])}") + "\n"
 }
 
 pub fn over_limit(max_loss: LossLimit) -> Text {
@@ -206,7 +210,10 @@ fn withheld_section(withheld: Stretch, choice: Trial?, limits: Limits) -> Text {
   claim never uses search.rank
 
   totals = totals_of(withheld)
-  section("Withheld stretch", "The last {losses(totals, limits)}\n{outcome(choice, totals)}")
+  section(
+    "Withheld stretch",
+    "The last {stretch_losses(totals, limits)}\n{outcome(choice, totals)}",
+  )
 }
 
 fn outcome(choice: Trial?, totals: Totals) -> Text {
@@ -222,9 +229,14 @@ fn describe(layout: Layout, limits: Limits) -> Text {
     + "That takes {airtime} extra airtime, and a saved reading is at most {wait} late.\n"
 }
 
-fn losses(totals: Totals, limits: Limits) -> Text {
+fn stretch_losses(totals: Totals, limits: Limits) -> Text {
+  losses(totals, "({time_of(totals.packets, limits.interval)})")
+}
+
+// `extent` follows the number of packets, as "(90s)" or "of 3 logs" does.
+fn losses(totals: Totals, extent: Str) -> Text {
   Totals { packets, lost, .. } = totals
-  "{counted(packets, "packet")} ({time_of(packets, limits.interval)}), "
+  "{counted(packets, "packet")} {extent}, "
     + "with {lost.with_commas()} lost ({percent(lost, packets)})."
 }
 
@@ -246,8 +258,9 @@ fn savings(totals: Totals) -> Text {
 
 fn delay(layout: Layout, limits: Limits) -> Duration { limits.interval * layout.delay_slots() }
 
+// Returns whole lines, with no blank one before or after them.
 fn section(title: Str, body: Str) -> Text {
-  "\n{title}\n" + body.lines().map(line => "  {line.trim_end()}\n").join("")
+  "{title}\n" + body.lines().map(line => "  {line.trim_end()}\n").join("")
 }
 
 fn counted(count: Int, noun: Str) -> Text {

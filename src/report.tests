@@ -2,7 +2,6 @@ import ./samples { log_of, strokes }
 
 test "the histogram starts at the shortest burst, and keeps empty rows after that" {
   expect bursts_section(Bursts.measure(log_of("xx.xxx.xxxxxxxx"))) == """
-
     Bursts
       3 bursts, in slots: mean 4.3, median 3, 95th percentile 8, longest 8
        2-3  2  ##############################
@@ -13,12 +12,12 @@ test "the histogram starts at the shortest burst, and keeps empty rows after tha
 }
 
 test "a log with no losses has no bursts" {
-  expect bursts_section(Bursts.measure(log_of("..."))) == "\nBursts\n  None: no packet was lost.\n"
+  expect bursts_section(Bursts.measure(log_of("..."))) == "Bursts\n  None: no packet was lost.\n"
 }
 
 test "a rhythm is given in strokes, slots and seconds" {
   expect rhythm_section(Rhythm { period: 80.0, correlation: 0.9 }, 10ms)
-    == "\nRhythm\n  75.0 strokes a minute: one every 80.0 slots (0.80s), with a correlation of 0.90.\n"
+    == "Rhythm\n  75.0 strokes a minute: one every 80.0 slots (0.80s), with a correlation of 0.90.\n"
 }
 
 test "a correlation may be negative, but zero has no sign" {
@@ -29,7 +28,6 @@ test "a correlation may be negative, but zero has no sign" {
 test "a model has a row for each state" {
   model = Model { good: State { loss: 0.02, leave: 0.02 }, bad: State { loss: 0.9, leave: 0.06 } }
   expect model_section(model) == """
-
     Good and bad states
       state  of the time  loses  leaves per slot  mean stay in slots
       good         75.0%   2.0%             2.0%                50.0
@@ -46,7 +44,6 @@ test "a paddle alone has a dash for no rate or layout, and 0 for no burst or sav
 
   best = Trial { layout: Layout { group: 9, spacing: 4 }, saved: 1600 }
   expect alone_section(learning, [best, none, none], ["steady", "dry", "dead"], 20ms) == """
-
     Each paddle alone
       log     longest burst  strokes a minute  group  spacing  saved
       steady              4              75.0      9        4  1,600
@@ -61,7 +58,6 @@ test "a layout that saves nothing in the withheld stretches is still tested" {
   withheld = [".x", "..."].map(text => Stretch { log: log_of(text), saved: 0 })
   best = Trial { layout: Layout { group: 2, spacing: 1 }, saved: 1 }
   expect boat_withheld_section(withheld, best, ["a", "b"]) == """
-
     Withheld stretches
       The last 5 packets of 2 logs, with 1 lost (20.0%).
       The layout saves 0 of 1 lost reading (0.0%), which leaves 20.0% missing.
