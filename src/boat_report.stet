@@ -1,5 +1,18 @@
 // Words the results for two logs or more.
-part of report
+import unicode
+import ./boat_plan { BoatPlan }
+import ./boat_search { Comparison }
+import ./bursts { Bursts }
+import ./layout { Positive }
+import ./limits { Limits }
+import ./packet_log { PacketLog }
+import ./rhythm
+import ./search { Trial }
+import ./stretches { Share, Stretch }
+import ./wording {
+  Totals, counted, layouts_section, losses, outcome, percent, recommendation, section, shown_name,
+  stroke_rate, totals_of,
+}
 
 // `names` has the logs' names, in the plan's order.
 pub fn write_boat(plan: BoatPlan, names: [Text], limits: Limits, top: Positive) -> Text {
@@ -121,13 +134,4 @@ fn boat_totals(stretches: [Stretch]) -> Totals {
     lost: stretches.sum(stretch => stretch.log.lost_count()),
     saved: stretches.sum(stretch => stretch.saved),
   }
-}
-
-fn shown_name(name: Str) -> Text {
-  var shown = ""
-  for char in name.chars {
-    shown.push_char(if char.is_unsafe_to_print() { '?' } else { char })
-  }
-
-  shown
 }

@@ -10,13 +10,13 @@ part proofs/boat_search
 // `alone` has what would be recommended for each log by itself.
 pub data Comparison { together: Ranking, alone: List<Trial?> }
 
-// A layout is left out if its first parity packet is due after the end of every log.
+// An allowed layout is tried unless its first parity packet is due after the end of every log.
 pub spec fn is_tried(logs: [PacketLog], limits: Limits, layout: Layout) -> Bool {
   limits.allows(layout) and any log in logs { layout.group * layout.spacing < log.size }
 }
 
-// The logs' own rankings are added up, so each log is replayed just once. A layout that a short
-// log's ranking leaves out is too long to save anything there.
+// The logs' own rankings are added up, so each log is replayed just once. A layout that isn't
+// tried on a short log is too long to save anything there.
 pub fn compare(logs: [PacketLog], limits: Limits) -> Comparison {
   claim every trial in result.together.trials { trial.saved == rebuilt_in_all(logs, trial.layout) }
   claim every trial in result.together.trials { is_tried(logs, limits, trial.layout) }

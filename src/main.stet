@@ -5,6 +5,8 @@ import cli
 import io
 import system
 import ./boat_plan { BoatPlan }
+import ./boat_report
+import ./left_out_report { left_out_section, over_limit }
 import ./limits { Delay, Interval, Limits, Percent }
 import ./log_files
 import ./log_text
@@ -45,9 +47,7 @@ Options is cli.Cli {
 type AllLeftOut { max_loss: LossLimit }
 
 AllLeftOut is Shown {
-  fn text(self) -> LogLine {
-    "every log {system.unquoted_line(report.over_limit(@max_loss))}"
-  }
+  fn text(self) -> LogLine { "every log {system.unquoted_line(over_limit(@max_loss))}" }
 }
 
 const bad_input: u8 = 2
@@ -81,7 +81,7 @@ spec fn is_whole_report(output: [u8]) -> Bool {
     if Roster.make never called {
       output == written.bytes
     } else {
-      any report.left_out_section(_, _) returned listed { output == listed.bytes + written.bytes }
+      any left_out_section(_, _) returned listed { output == listed.bytes + written.bytes }
     }
   }
 }
@@ -118,7 +118,7 @@ fn main() -> u8 {
     }
   }
 
-  claim before report.write_boat(reported, _, shown, _) {
+  claim before boat_report.write_boat(reported, _, shown, _) {
     any BoatPlan.make(_, used, _) returned made { identical(reported, made) and shown == used }
   }
 
@@ -130,7 +130,7 @@ fn main() -> u8 {
     }
   }
 
-  claim before report.left_out_section(listed, shown) {
+  claim before left_out_section(listed, shown) {
     any Roster.make(_, _, limit, _) returned roster { listed == roster.left_out and shown == limit }
   }
 
@@ -193,7 +193,7 @@ fn make_report(options: Options) -> Text {
     options.max_loss else return report_on(logs, names, limits, options.withhold, options.top)
   roster = Roster.make(logs, names, max_loss, options.withhold)
   if roster.logs.is_empty() { fail AllLeftOut { max_loss } }
-  report.left_out_section(roster.left_out, max_loss)
+  left_out_section(roster.left_out, max_loss)
     + report_on(roster.logs, roster.names, limits, options.withhold, options.top)
 }
 
@@ -209,11 +209,11 @@ fn report_on(
     (old logs).size == 1 and identical(planned, (old logs)[0])
   }
 
-  claim before report.write_boat(_, shown, _, _) { shown == names }
+  claim before boat_report.write_boat(_, shown, _, _) { shown == names }
   claim if (old logs).size == 1 {
     any report.write(_, _, _) returned written { result == written }
   } else {
-    any report.write_boat(_, _, _, _) returned written { result == written }
+    any boat_report.write_boat(_, _, _, _) returned written { result == written }
   }
 
   if logs.size == 1 {
@@ -221,5 +221,5 @@ fn report_on(
     return report.write(Plan.make(log, limits, withhold), limits, top)
   }
 
-  report.write_boat(BoatPlan.make(logs, limits, withhold), names, limits, top)
+  boat_report.write_boat(BoatPlan.make(logs, limits, withhold), names, limits, top)
 }

@@ -37,7 +37,7 @@ fn exact_variance(period: F64) -> F64 { 0.1 / period }
 // A few strokes can agree by luck, so an uneven piece's are taken to vary by at least this share.
 const least_spread = 0.025
 
-// Returns the pieces, in order, that together have the most evidence. Other timings are left out.
+// Returns the pieces, in order, that together have the most evidence. A timing may be in none.
 pub fn find(timings: [Timing]) -> List<Piece> {
   // For the timings before each index, this is the most evidence, and where their last piece
   // starts if it reaches the index.

@@ -1,29 +1,21 @@
-// Words the results for the terminal.
+// Words the results for one log.
 import unicode
-import ./boat_plan { BoatPlan }
-import ./boat_search { Comparison }
 import ./bursts { Bursts }
 import ./channel { Model, State }
-import ./layout { Layout, Positive }
-import ./limits { Hundredths, Limits }
+import ./layout { Positive }
+import ./limits { Limits }
 import ./packet_log { PacketLog }
 import ./plan { Plan, withheld_stretch_is_ignored }
 import ./rhythm { Rhythm }
-import ./roster { LeftOut, LossLimit }
 import ./search { Ranking, Trial }
 import ./stretches { Share, Stretch, learning_size }
 import ./stroke_range { fastest_stroke, slowest_stroke }
-
-part boat_report
+import ./wording {
+  Totals, as_percent, counted, layouts_section, losses, outcome, recommendation, section,
+  stroke_rate, totals_of,
+}
 
 const widest_bar = 30
-
-// The counts of one stretch, or of several together.
-data Totals { packets: Int, lost: Int, saved: Int }
-
-fn totals_of(stretch: Stretch) -> Totals {
-  Totals { packets: stretch.log.size, lost: stretch.log.lost_count(), saved: stretch.saved }
-}
 
 // Lists at most `top` layouts.
 pub fn write(plan: Plan, limits: Limits, top: Positive) -> Text {
@@ -69,25 +61,6 @@ fn advice(learning: Stretch, ranking: Ranking, limits: Limits, top: Positive) ->
     section("Recommendation", recommendation(ranking, totals, limits, "this log")),
   ]
   sections.join("\n")
-}
-
-// This goes in front of a report, so it ends with a blank line.
-pub fn left_out_section(left_out: [LeftOut], max_loss: LossLimit) -> Text {
-  claim result.is_empty() == left_out.is_empty()
-
-  if left_out.is_empty() { return "" }
-
-  var rows: List<List<Text>> = [["log", "loses"]]
-  for log in left_out {
-    rows.push([shown_name(log.name), percent(log.lost, log.packets)])
-  }
-
-  reason = "{counted(left_out.size, "log")} {over_limit(max_loss)}."
-  section("Left out", "{reason}\n{unicode.format_table(rows, [:left, :right])}") + "\n"
-}
-
-pub fn over_limit(max_loss: LossLimit) -> Text {
-  "lost more than {shown_limit(max_loss)} of the packets before the withheld stretch"
 }
 
 fn bursts_section(bursts: Bursts) -> Text {
@@ -143,11 +116,6 @@ fn rhythm_section(found: Rhythm?, interval: Duration) -> Text {
   )
 }
 
-// In strokes a minute.
-fn stroke_rate(stroke: Rhythm, interval: Duration) -> Text {
-  (60.0 / (stroke.period * interval.float_seconds())).to_fixed(1)
-}
-
 fn model_section(fitted: Model?) -> Text {
   title = "Good and bad states"
   model = fitted
@@ -171,39 +139,6 @@ fn state_row(name: Str, state: State, share: F64) -> List<Text> {
   ]
 }
 
-fn layouts_section(ranking: Ranking, lost: Int, limits: Limits, top: Positive) -> Text {
-  airtime = shown_limit(limits.max_airtime)
-  layouts = counted(ranking.trials.size, "layout")
-  tried = "Tried {layouts} within {limits.max_delay} of delay and {airtime} extra airtime."
-  shown = ranking.trials.first_items(top).filter(trial => trial.saved > 0)
-  if shown.is_empty() { return section("Layouts", tried) }
-
-  var rows: List<List<Text>> = [["group", "spacing", "delay", "airtime", "saved", "of lost"]]
-  for trial in shown {
-    rows.push([
-      "{trial.layout.group}",
-      "{trial.layout.spacing}",
-      "{delay(trial.layout, limits)}",
-      percent(1, trial.layout.group),
-      trial.saved.with_commas(),
-      percent(trial.saved, lost),
-    ])
-  }
-
-  section("Layouts", "{tried}\n{unicode.format_table(rows, [unicode.Align.right; 6])}")
-}
-
-// `source` is what to call the log or the logs.
-fn recommendation(ranking: Ranking, totals: Totals, limits: Limits, source: Str) -> Text {
-  if ranking.recommended() is some(best) {
-    describe(best.layout, limits) + savings(totals)
-  } else if ranking.trials.is_empty() {
-    "No parity. No layout meets both limits and is short enough to replay on {source}."
-  } else {
-    "No parity. No layout within the limits would have saved a reading."
-  }
-}
-
 fn withheld_section(withheld: Stretch, choice: Trial?, limits: Limits) -> Text {
   // The one section that sees the withheld stretch finds no rate and chooses no layout.
   claim never uses rhythm.find
@@ -216,28 +151,8 @@ fn withheld_section(withheld: Stretch, choice: Trial?, limits: Limits) -> Text {
   )
 }
 
-fn outcome(choice: Trial?, totals: Totals) -> Text {
-  if choice is none { "There's no layout to test." } else { savings(totals) }
-}
-
-fn describe(layout: Layout, limits: Limits) -> Text {
-  readings = counted(layout.group, "reading")
-  slots = counted(layout.spacing, "slot")
-  airtime = percent(1, layout.group)
-  wait = delay(layout, limits)
-  "Groups of {readings}, spaced {slots} apart, with one parity packet each.\n"
-    + "That takes {airtime} extra airtime, and a saved reading is at most {wait} late.\n"
-}
-
 fn stretch_losses(totals: Totals, limits: Limits) -> Text {
   losses(totals, "({time_of(totals.packets, limits.interval)})")
-}
-
-// `extent` follows the number of packets, as "(90s)" or "of 3 logs" does.
-fn losses(totals: Totals, extent: Str) -> Text {
-  Totals { packets, lost, .. } = totals
-  "{counted(packets, "packet")} {extent}, "
-    + "with {lost.with_commas()} lost ({percent(lost, packets)})."
 }
 
 // This is worded as a Duration is, but a stretch can last longer than one can hold.
@@ -248,31 +163,3 @@ fn time_of(slots: Size, interval: Duration) -> Text {
   seconds = "{micros / 1_000_000}.{Int(micros % 1_000_000).zero_pad(6)}"
   "{seconds.without_trailing_zeros()}s"
 }
-
-fn savings(totals: Totals) -> Text {
-  Totals { packets, lost, saved } = totals
-  if lost == 0 { return "There's nothing to save." }
-  "The layout saves {saved.with_commas()} of {counted(lost, "lost reading")} "
-    + "({percent(saved, lost)}), which leaves {percent(lost - saved, packets)} missing."
-}
-
-fn delay(layout: Layout, limits: Limits) -> Duration { limits.interval * layout.delay_slots() }
-
-// Returns whole lines, with no blank one before or after them.
-fn section(title: Str, body: Str) -> Text {
-  "{title}\n" + body.lines().map(line => "  {line.trim_end()}\n").join("")
-}
-
-fn counted(count: Int, noun: Str) -> Text {
-  "{count.with_commas()} {noun}{if count == 1 { "" } else { "s" }}"
-}
-
-fn shown_limit(limit: Hundredths) -> Text { "{limit.text().without_trailing_zeros()}%" }
-
-fn percent(part: Int, whole: Int) -> Text {
-  require whole > 0
-
-  as_percent(F64(part) / F64(whole))
-}
-
-fn as_percent(share: F64) -> Text { "{(100.0 * share).to_fixed(1)}%" }

@@ -24,7 +24,7 @@ pub fn rank(log: PacketLog, limits: Limits) -> Ranking {
   claim every trial in result.trials { limits.allows(trial.layout) }
   claim every trial in result.trials { trial.saved == rebuilt_readings(log, trial.layout) }
 
-  // The layouts left out are just those whose first parity packet is due after the log's end.
+  // An allowed layout is tried unless its first parity packet is due after the log's end.
   claim every trial in result.trials { trial.layout.group * trial.layout.spacing < log.size }
   claim every layout: Layout {
     if limits.allows(layout) and layout.group * layout.spacing < log.size {
