@@ -2,73 +2,81 @@
 import ./boat_search { Comparison }
 import ./layout { Layout }
 import ./limits { Limits }
-import ./packet_log { PacketLog }
+import ./packet_log { NamedLog, PacketLog }
 import ./recovery { rebuilt_in_all }
 import ./search { Trial }
 import ./stretches { Share, Stretch, learning_part, learning_size, withheld_part }
 
-// The stretches are in the order of their logs.
-pub data BoatPlan { learning: List<Stretch>, withheld: List<Stretch>, comparison: Comparison }
+// A stretch, with the name of the log that it was cut from.
+pub data NamedStretch { name: Text, stretch: Stretch }
 
-pub fn BoatPlan.make(logs: [PacketLog], limits: Limits, withhold: Share) -> BoatPlan {
+// The stretches are in the order of their logs.
+pub data BoatPlan {
+  learning: List<NamedStretch>,
+  withheld: List<NamedStretch>,
+  comparison: Comparison,
+}
+
+pub fn BoatPlan.make(logs: [NamedLog], limits: Limits, withhold: Share) -> BoatPlan {
   claim result.learning.size == logs.size and result.withheld.size == logs.size
 
-  // Each log is cut just as it would be alone.
-  claim every at, log in logs {
-    cut = learning_size(log.size, withhold)
-    identical(result.learning[at].log, log.before(cut))
-      and identical(result.withheld[at].log, log.from(cut))
+  // Each log is cut just as it would be alone, and both stretches keep its name.
+  claim every at, named in logs {
+    cut = learning_size(named.log.size, withhold)
+    identical(result.learning[at].stretch.log, named.log.before(cut))
+      and identical(result.withheld[at].stretch.log, named.log.from(cut))
+      and result.learning[at].name == named.name
+      and result.withheld[at].name == named.name
   }
 
   claim identical(result.comparison, boat_search.compare(logs_of(result.learning), limits))
 
   // Each count is what that paddle's receiver would have rebuilt, and they add up to the boat's.
-  claim every stretch in result.learning + result.withheld {
-    stretch.has_exact_count(result.comparison.together.recommended())
+  claim every named in result.learning + result.withheld {
+    named.stretch.has_exact_count(result.comparison.together.recommended())
   }
 
   claim if result.comparison.together.recommended() is some(best) {
-    limits.allows(best.layout) and best.saved == result.learning.sum(stretch => stretch.saved)
+    limits.allows(best.layout) and best.saved == saved_in(result.learning)
   }
 
   // Nothing within the limits would have rebuilt more.
   claim every other: Layout {
     if limits.allows(other) {
-      rebuilt_in_all(logs_of(result.learning), other)
-        <= result.learning.sum(stretch => stretch.saved)
+      rebuilt_in_all(logs_of(result.learning), other) <= saved_in(result.learning)
     }
   }
 
-  learning = logs.map(log => learning_part(log, withhold))
-  comparison = boat_search.compare(learning, limits)
+  comparison = boat_search.compare(logs.map(named => learning_part(named.log, withhold)), limits)
   choice = comparison.together.recommended()
+  learning = logs.map(named => NamedStretch {
+    name: named.name,
+    stretch: Stretch.replay(learning_part(named.log, withhold), choice),
+  })
 
-  withheld = logs.map(log => withheld_part(log, withhold))
-  BoatPlan {
-    learning: replay_each(learning, choice),
-    withheld: replay_each(withheld, choice),
-    comparison,
-  }
+  withheld = logs.map(named => NamedStretch {
+    name: named.name,
+    stretch: Stretch.replay(withheld_part(named.log, withhold), choice),
+  })
+
+  proof counts_add_up(learning, choice)
+  BoatPlan { learning, withheld, comparison }
 }
 
-spec fn logs_of(stretches: [Stretch]) -> [PacketLog] { stretches.map(stretch => stretch.log) }
+spec fn logs_of(stretches: [NamedStretch]) -> [PacketLog] {
+  stretches.map(named => named.stretch.log)
+}
 
-fn replay_each(logs: [PacketLog], choice: Trial?) -> List<Stretch> {
-  claim identical(logs_of(result), logs)
-  claim every stretch in result { stretch.has_exact_count(choice) }
-  claim result.sum(stretch => stretch.saved)
-    == if choice is some(best) { rebuilt_in_all(logs, best.layout) } else { 0 }
+spec fn saved_in(stretches: [NamedStretch]) -> Int { stretches.sum(named => named.stretch.saved) }
 
-  logs.map(log => Stretch.replay(log, choice))
+proof fn counts_add_up(stretches: [NamedStretch], choice: Trial?) {
+  require every named in stretches { named.stretch.has_exact_count(choice) }
+  claim saved_in(stretches)
+    == if choice is some(best) { rebuilt_in_all(logs_of(stretches), best.layout) } else { 0 }
 }
 
 // In another order, the logs get the same ranking, and each log gets the same results as before.
-pub proof fn order_only_moves_rows(
-  a: [PacketLog],
-  b: [PacketLog],
-  limits: Limits,
-  withhold: Share,
-) {
+pub proof fn order_only_moves_rows(a: [NamedLog], b: [NamedLog], limits: Limits, withhold: Share) {
   require is_permutation(a, b)
 
   spec first = BoatPlan.make(a, limits, withhold)
@@ -84,24 +92,28 @@ pub proof fn order_only_moves_rows(
     }
   }
 
-  prove identical(logs_of(first.learning), a.map(log => learning_part(log, withhold)))
-  prove identical(logs_of(second.learning), b.map(log => learning_part(log, withhold)))
-  permutation_map(a, b, log => learning_part(log, withhold))
+  prove identical(logs_of(first.learning), a.map(named => learning_part(named.log, withhold)))
+  prove identical(logs_of(second.learning), b.map(named => learning_part(named.log, withhold)))
+  permutation_map(a, b, named => learning_part(named.log, withhold))
   boat_search.order_is_ignored(logs_of(first.learning), logs_of(second.learning), limits)
 }
 
-pub spec fn learn_the_same(a: [PacketLog], b: [PacketLog], withhold: Share) -> Bool {
+// The boats only differ in which packets their withheld stretches lost.
+pub spec fn learn_the_same(a: [NamedLog], b: [NamedLog], withhold: Share) -> Bool {
   a.size == b.size and every at in 0..a.size {
-    a[at].size == b[at].size and every slot in 0..learning_size(a[at].size, withhold) {
-      a[at].arrived(slot) == b[at].arrived(slot)
-    }
+    (one, other) = (a[at].log, b[at].log)
+    a[at].name == b[at].name
+      and one.size == other.size
+      and every slot in 0..learning_size(one.size, withhold) {
+        one.arrived(slot) == other.arrived(slot)
+      }
   }
 }
 
 // Boats that only differ in their withheld stretches get plans that only differ there too.
 pub proof fn withheld_stretches_are_ignored(
-  a: [PacketLog],
-  b: [PacketLog],
+  a: [NamedLog],
+  b: [NamedLog],
   limits: Limits,
   withhold: Share,
 ) {
@@ -112,8 +124,14 @@ pub proof fn withheld_stretches_are_ignored(
   claim identical(first.comparison, second.comparison)
   claim identical(first.learning, second.learning)
 
-  prove every at in 0..a.size { identical(first.learning[at].log, second.learning[at].log) } by {
-    packet_log.later_slots_leave_no_trace(a[at], b[at], learning_size(a[at].size, withhold))
+  prove every at in 0..a.size {
+    identical(first.learning[at].stretch.log, second.learning[at].stretch.log)
+  } by {
+    packet_log.later_slots_leave_no_trace(
+      a[at].log,
+      b[at].log,
+      learning_size(a[at].log.size, withhold),
+    )
   }
 
   prove identical(logs_of(first.learning), logs_of(second.learning))

@@ -1,32 +1,30 @@
 // Words the results for two logs or more.
 import unicode
-import ./boat_plan { BoatPlan }
+import ./boat_plan { BoatPlan, NamedStretch }
 import ./boat_search { Comparison }
 import ./bursts { Bursts }
 import ./layout { Positive }
 import ./limits { Limits }
-import ./packet_log { PacketLog }
+import ./packet_log { NamedLog, PacketLog }
 import ./rhythm
 import ./search { Trial }
-import ./stretches { Share, Stretch }
+import ./stretches { Share }
 import ./wording {
   Totals, counted, layouts_section, losses, outcome, percent, recommendation, section, shown_name,
   stroke_rate, totals_of,
 }
 
-// `names` has the logs' names, in the plan's order.
-pub fn write_boat(plan: BoatPlan, names: [Text], limits: Limits, top: Positive) -> Text {
-  boat_advice(plan.learning, plan.comparison, names, limits, top)
+pub fn write_boat(plan: BoatPlan, limits: Limits, top: Positive) -> Text {
+  boat_advice(plan.learning, plan.comparison, limits, top)
     + "\n"
-    + boat_withheld_section(plan.withheld, plan.comparison.together.recommended(), names)
+    + boat_withheld_section(plan.withheld, plan.comparison.together.recommended())
 }
 
 // Whatever the withheld stretches are changed to, the report is the same up to its last section.
 // This is only here to be proved.
 pub fn boat_keeps_its_advice(
-  logs: [PacketLog],
-  changed: [PacketLog],
-  names: [Text],
+  logs: [NamedLog],
+  changed: [NamedLog],
   limits: Limits,
   withhold: Share,
   top: Positive,
@@ -37,18 +35,17 @@ pub fn boat_keeps_its_advice(
   before = BoatPlan.make(logs, limits, withhold)
   after = BoatPlan.make(changed, limits, withhold)
   proof boat_plan.withheld_stretches_are_ignored(logs, changed, limits, withhold)
-  first_advice = boat_advice(before.learning, before.comparison, names, limits, top)
+  first_advice = boat_advice(before.learning, before.comparison, limits, top)
   choice = before.comparison.together.recommended()
-  last_section = boat_withheld_section(after.withheld, choice, names)
-  report = write_boat(after, names, limits, top)
+  last_section = boat_withheld_section(after.withheld, choice)
+  report = write_boat(after, limits, top)
   proof_only(report == first_advice + "\n" + last_section)
 }
 
 // All of the report but its last section. It isn't given the withheld stretches.
 fn boat_advice(
-  learning: [Stretch],
+  learning: [NamedStretch],
   comparison: Comparison,
-  names: [Text],
   limits: Limits,
   top: Positive,
 ) -> Text {
@@ -56,24 +53,19 @@ fn boat_advice(
   recommended = recommendation(comparison.together, totals, limits, "these logs")
   sections = [
     "Learning from the first {boat_losses(learning)}\n",
-    alone_section(learning, comparison.alone, names, limits.interval),
+    alone_section(learning, comparison.alone, limits.interval),
     layouts_section(comparison.together, totals.lost, limits, top),
-    section("Recommendation", "{recommended}\n{stretches_table(learning, names)}"),
+    section("Recommendation", "{recommended}\n{stretches_table(learning)}"),
   ]
   sections.join("\n")
 }
 
-fn alone_section(
-  learning: [Stretch],
-  choices: [Trial?],
-  names: [Text],
-  interval: Duration,
-) -> Text {
+fn alone_section(learning: [NamedStretch], choices: [Trial?], interval: Duration) -> Text {
   var rows: List<List<Text>> = [
     ["log", "longest burst", "strokes a minute", "group", "spacing", "saved"],
   ]
-  for at, stretch in learning {
-    rows.push(alone_row(names[at], stretch.log, choices[at], interval))
+  for at, named in learning {
+    rows.push(alone_row(named.name, named.stretch.log, choices[at], interval))
   }
 
   saved = counted(choices.sum(choice => choice?.saved else 0), "reading")
@@ -96,7 +88,7 @@ fn alone_row(name: Str, log: PacketLog, choice: Trial?, interval: Duration) -> L
   ]
 }
 
-fn boat_withheld_section(withheld: [Stretch], choice: Trial?, names: [Text]) -> Text {
+fn boat_withheld_section(withheld: [NamedStretch], choice: Trial?) -> Text {
   // The one section that sees the withheld stretches finds no rate and chooses no layout.
   claim never uses rhythm.find
   claim never uses search.rank
@@ -104,16 +96,16 @@ fn boat_withheld_section(withheld: [Stretch], choice: Trial?, names: [Text]) -> 
   section(
     "Withheld stretches",
     "The last {boat_losses(withheld)}\n{outcome(choice, boat_totals(withheld))}\n"
-      + stretches_table(withheld, names),
+      + stretches_table(withheld),
   )
 }
 
-fn stretches_table(stretches: [Stretch], names: [Text]) -> Text {
+fn stretches_table(stretches: [NamedStretch]) -> Text {
   var rows: List<List<Text>> = [["log", "packets", "lost", "saved", "missing"]]
-  for at, stretch in stretches {
-    Totals { packets, lost, saved } = totals_of(stretch)
+  for named in stretches {
+    Totals { packets, lost, saved } = totals_of(named.stretch)
     rows.push([
-      shown_name(names[at]),
+      shown_name(named.name),
       packets.with_commas(),
       lost.with_commas(),
       saved.with_commas(),
@@ -124,14 +116,14 @@ fn stretches_table(stretches: [Stretch], names: [Text]) -> Text {
   unicode.format_table(rows, [:left, :right, :right, :right, :right])
 }
 
-fn boat_losses(stretches: [Stretch]) -> Text {
+fn boat_losses(stretches: [NamedStretch]) -> Text {
   losses(boat_totals(stretches), "of {counted(stretches.size, "log")}")
 }
 
-fn boat_totals(stretches: [Stretch]) -> Totals {
+fn boat_totals(stretches: [NamedStretch]) -> Totals {
   Totals {
-    packets: stretches.sum(stretch => stretch.log.size),
-    lost: stretches.sum(stretch => stretch.log.lost_count()),
-    saved: stretches.sum(stretch => stretch.saved),
+    packets: stretches.sum(named => named.stretch.log.size),
+    lost: stretches.sum(named => named.stretch.log.lost_count()),
+    saved: stretches.sum(named => named.stretch.saved),
   }
 }

@@ -2,7 +2,7 @@
 import cli
 import io
 import ./log_text { Damage }
-import ./packet_log { PacketLog }
+import ./packet_log { NamedLog, PacketLog }
 import ./stretches { Share, learning_size }
 
 pub data TooShort {}
@@ -20,22 +20,27 @@ Refusal is Shown {
   fn text(self) -> LogLine { "{quoted_line(@name)}: {@reason}" }
 }
 
-// Reads standard input if there's no path.
-pub fn read_one(path: Path?, withhold: Share) -> PacketLog {
-  claim if succeeds {
-    any log_text.parse(_) returned given { identical(result, given) }
-  }
+// What the command line calls standard input.
+const stdin_name = "-"
+
+// Reads standard input if no file is named. A bad log is refused by name if there are several.
+pub fn read_logs(files: [cli.FileOrDash], withhold: Share) -> List<NamedLog> {
+  if files.size < 2 { [read_one(files.first(), withhold)] } else { read_several(files, withhold) }
+}
+
+fn read_one(file: cli.FileOrDash?, withhold: Share) -> NamedLog {
+  claim if succeeds { was_parsed(result.log) }
 
   // 100 packets leave something to learn from, whatever is withheld.
   claim succeeds or not (any log_text.parse(_) returned given { given.size >= 100 })
 
-  log = log_text.parse(io.reader_or_stdin(path).read_all())
+  log = log_text.parse(io.reader_or_stdin(file?.path()).read_all())
   if learning_size(log.size, withhold) == 0 { fail TooShort {} }
-  log
+  NamedLog { name: file?.text() else stdin_name, log }
 }
 
 // Stops at the first log that's refused, so none is ever skipped.
-pub fn read_several(files: [cli.FileOrDash], withhold: Share) -> List<PacketLog> {
+fn read_several(files: [cli.FileOrDash], withhold: Share) -> List<NamedLog> {
   spec has_repeat = not files.all_distinct(file => file.text())
   claim fails == (has_repeat or read_one failed _)
   claim if log_text.parse failed _ { fails }
@@ -44,24 +49,31 @@ pub fn read_several(files: [cli.FileOrDash], withhold: Share) -> List<PacketLog>
     result.size == files.size and every at, log in result { was_read(files[at], log) }
   }
 
-  if first_repeat(names_of(files)) is some(name) { fail Refusal { name, reason: "given twice" } }
+  if first_repeat(files.map(file => file.text())) is some(name) {
+    fail Refusal { name, reason: "given twice" }
+  }
 
-  var logs = List<PacketLog>()
+  var logs = List<NamedLog>()
   for done, file in files {
     invariant logs.size == done and every at, log in logs { was_read(files[at], log) }
 
-    logs.push(read_named(file, withhold))
+    logs.push(read_one_of_several(file, withhold))
   }
 
   logs
 }
 
-spec fn was_read(file: cli.FileOrDash, log: PacketLog) -> Bool {
-  (any read_named(named, _) returned given { identical(named, file) and identical(given, log) })
-    and any log_text.parse(_) returned parsed { identical(parsed, log) }
+spec fn was_read(file: cli.FileOrDash, named: NamedLog) -> Bool {
+  named.name == file.text()
+    and was_parsed(named.log)
+    and any read_one_of_several(asked, _) returned given {
+      identical(asked, file) and identical(given, named)
+    }
 }
 
-pub fn names_of(files: [cli.FileOrDash]) -> List<Text> { files.map(file => file.text()) }
+spec fn was_parsed(log: PacketLog) -> Bool {
+  any log_text.parse(_) returned parsed { identical(parsed, log) }
+}
 
 // Returns the first name that repeats an earlier one.
 fn first_repeat(names: [Text]) -> Text? {
@@ -79,16 +91,17 @@ fn first_repeat(names: [Text]) -> Text? {
   none
 }
 
-// Each failure has the log's name in front, just once.
-fn read_named(file: cli.FileOrDash, withhold: Share) -> PacketLog {
+// Each failure has the log's name in front, just once, and as the command line gave it.
+fn read_one_of_several(file: cli.FileOrDash, withhold: Share) -> NamedLog {
   claim if succeeds {
     any read_one(_, _) returned given { identical(result, given) }
   }
 
   name = file.text()
-  read_one(file.path(), withhold) catch e {
+  read_one(file, withhold) catch e {
     match e {
-      io.Error(error) if name == "-" => fail io.Error { ..error, path: name }
+      // An io.Error has a file's name already, but it says "standard input" in place of "-".
+      io.Error(error) if name == stdin_name => fail io.Error { ..error, path: name }
       io.Error(error) => fail error
       Damage(_) | TooShort(_) => fail Refusal { name, reason: "{e}" }
     }

@@ -10,7 +10,7 @@ import ./left_out_report { left_out_section, over_limit }
 import ./limits { Delay, Interval, Limits, Percent }
 import ./log_files
 import ./log_text
-import ./packet_log { PacketLog }
+import ./packet_log { NamedLog }
 import ./plan { Plan }
 import ./report
 import ./roster { LossLimit, Roster }
@@ -63,21 +63,20 @@ spec fn was_asked_for(limits: Limits, withhold: Share) -> Bool {
 }
 
 // These are all the logs that the command line names, as they were read.
-spec fn were_given(logs: [PacketLog], names: [Text], files: [cli.FileOrDash]) -> Bool {
+spec fn were_given(logs: [NamedLog], files: [cli.FileOrDash]) -> Bool {
   if files.size < 2 {
-    logs.size == 1 and any log_text.parse(_) returned given { identical(logs[0], given) }
+    logs.size == 1 and any log_text.parse(_) returned given { identical(logs[0].log, given) }
   } else {
-    names == files.map(file => file.text())
-      and any log_files.read_several(_, _) returned given { identical(logs, given) }
+    any log_files.read_several(_, _) returned given { identical(logs, given) }
   }
 }
 
 spec fn none_remain() -> Bool {
-  any Roster.make(_, _, _, _) returned roster { roster.logs.is_empty() }
+  any Roster.make(_, _, _) returned roster { roster.counted.is_empty() }
 }
 
 spec fn is_whole_report(output: [u8]) -> Bool {
-  any report_on(_, _, _, _, _) returned written {
+  any report_on(_, _, _, _) returned written {
     if Roster.make never called {
       output == written.bytes
     } else {
@@ -113,38 +112,36 @@ fn main() -> u8 {
       if asked.max_loss is none {
         any log_files.read_several(_, _) returned given { identical(planned, given) }
       } else {
-        any Roster.make(_, _, _, _) returned roster { identical(planned, roster.logs) }
+        any Roster.make(_, _, _) returned roster { identical(planned, roster.counted) }
       }
     }
   }
 
-  claim before boat_report.write_boat(reported, _, shown, _) {
+  claim before boat_report.write_boat(reported, shown, _) {
     any BoatPlan.make(_, used, _) returned made { identical(reported, made) and shown == used }
   }
 
   // Every log is held to the loss limit, if one was asked for. Those that remain are reported on
   // just as they would be if they were the only ones given.
-  claim before Roster.make(logs, names, limit, share) {
+  claim before Roster.make(logs, limit, share) {
     any cli.read<Options>(_, _, _, _, _) returned asked {
-      were_given(logs, names, asked.logs) and asked.max_loss == limit and share == asked.withhold
+      were_given(logs, asked.logs) and asked.max_loss == limit and share == asked.withhold
     }
   }
 
   claim before left_out_section(listed, shown) {
-    any Roster.make(_, _, limit, _) returned roster { listed == roster.left_out and shown == limit }
+    any Roster.make(_, limit, _) returned roster { listed == roster.left_out and shown == limit }
   }
 
-  claim before report_on(logs, names, used, share, top) {
+  claim before report_on(logs, used, share, top) {
     logs.size >= 1
       and was_asked_for(used, share)
       and any cli.read<Options>(_, _, _, _, _) returned asked {
         top == asked.top
           and if asked.max_loss is none {
-            were_given(logs, names, asked.logs)
+            were_given(logs, asked.logs)
           } else {
-            any Roster.make(_, _, _, _) returned roster {
-              identical(logs, roster.logs) and names == roster.names
-            }
+            any Roster.make(_, _, _) returned roster { identical(logs, roster.counted) }
           }
       }
   }
@@ -182,44 +179,30 @@ fn make_report(options: Options) -> Text {
     max_airtime: options.max_airtime,
   }
 
-  logs: List<PacketLog> = if options.logs.size <= 1 {
-    [log_files.read_one(options.logs.first()?.path(), options.withhold)]
-  } else {
-    log_files.read_several(options.logs, options.withhold)
-  }
-
-  names: List<Text> = if options.logs.is_empty() { ["-"] } else { log_files.names_of(options.logs) }
-  max_loss =
-    options.max_loss else return report_on(logs, names, limits, options.withhold, options.top)
-  roster = Roster.make(logs, names, max_loss, options.withhold)
-  if roster.logs.is_empty() { fail AllLeftOut { max_loss } }
+  logs = log_files.read_logs(options.logs, options.withhold)
+  max_loss = options.max_loss else return report_on(logs, limits, options.withhold, options.top)
+  roster = Roster.make(logs, max_loss, options.withhold)
+  if roster.counted.is_empty() { fail AllLeftOut { max_loss } }
   left_out_section(roster.left_out, max_loss)
-    + report_on(roster.logs, roster.names, limits, options.withhold, options.top)
+    + report_on(roster.counted, limits, options.withhold, options.top)
 }
 
 // This isn't given the loss limit or the logs that were left out, so they can't change its words.
-fn report_on(
-  take logs: List<PacketLog>,
-  names: [Text],
-  limits: Limits,
-  withhold: Share,
-  top: Rows,
-) -> Text {
+fn report_on(take logs: List<NamedLog>, limits: Limits, withhold: Share, top: Rows) -> Text {
   claim before Plan.make(planned, _, _) {
-    (old logs).size == 1 and identical(planned, (old logs)[0])
+    (old logs).size == 1 and identical(planned, (old logs)[0].log)
   }
 
-  claim before boat_report.write_boat(_, shown, _, _) { shown == names }
   claim if (old logs).size == 1 {
     any report.write(_, _, _) returned written { result == written }
   } else {
-    any boat_report.write_boat(_, _, _, _) returned written { result == written }
+    any boat_report.write_boat(_, _, _) returned written { result == written }
   }
 
   if logs.size == 1 {
-    log = logs.remove(0)  // Out of the list, it can be freed as soon as it has been cut.
+    log = logs.remove(0).log  // Out of the list, it can be freed as soon as it has been cut.
     return report.write(Plan.make(log, limits, withhold), limits, top)
   }
 
-  boat_report.write_boat(BoatPlan.make(logs, limits, withhold), names, limits, top)
+  boat_report.write_boat(BoatPlan.make(logs, limits, withhold), limits, top)
 }

@@ -7,6 +7,9 @@ pub type PacketLog { pub readonly size: Size, pub readonly words: List<u64> }
   where words.size == size / 64 + 2
   claim @words[@size / 64] >> (@size % 64) == 0 and @words[@size / 64 + 1] == 0
 
+// A log, with the name that the command line knows it by.
+pub data NamedLog { name: Text, log: PacketLog }
+
 // Keeps the first `size` bits of `words`.
 pub fn PacketLog.of_words(take words: List<u64>, size: Size) -> PacketLog {
   require words.size > size / 64

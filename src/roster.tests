@@ -1,7 +1,7 @@
-import ./samples { log_of }
+import ./samples { named_log }
 
 fn stays_in(learning: Str, max_loss: LossLimit) -> Bool {
-  Roster.make([log_of(learning + learning)], ["a"], max_loss, 50).left_out.is_empty()
+  Roster.make([named_log("a", learning + learning)], max_loss, 50).left_out.is_empty()
 }
 
 test "a log right at the limit stays in" {
@@ -22,10 +22,14 @@ test "any loss is over 0, and none is over 100" {
 }
 
 test "each log keeps its name and its place in the order" {
-  logs = ["xxx.", "x...", "xxxxxxxx", "...."].map(text => log_of(text))
-  expect Roster.make(logs, ["d", "c", "b", "a"], 50, 25) == Roster {
-    logs: [logs[1], logs[3]],
-    names: ["c", "a"],
+  logs = [
+    named_log("d", "xxx."),
+    named_log("c", "x..."),
+    named_log("b", "xxxxxxxx"),
+    named_log("a", "...."),
+  ]
+  expect Roster.make(logs, 50, 25) == Roster {
+    counted: [logs[1], logs[3]],
     left_out: [
       LeftOut { name: "d", packets: 3, lost: 3 },
       LeftOut { name: "b", packets: 6, lost: 6 },
@@ -34,7 +38,7 @@ test "each log keeps its name and its place in the order" {
 }
 
 test "a withheld stretch neither gets a log left out nor keeps it in" {
-  roster = Roster.make([log_of("x...xxxx"), log_of("xxx.....")], ["dies", "recovers"], 50, 50)
-  expect roster.names == ["dies"]
+  roster = Roster.make([named_log("dies", "x...xxxx"), named_log("recovers", "xxx.....")], 50, 50)
+  expect roster.counted.map(named => named.name) == ["dies"]
   expect roster.left_out == [LeftOut { name: "recovers", packets: 4, lost: 3 }]
 }

@@ -2,7 +2,7 @@
 import random
 import ./limits { Limits }
 import ./log_text
-import ./packet_log { PacketLog }
+import ./packet_log { NamedLog, PacketLog }
 
 pub fn text_of(slots: [Bool]) -> Text {
   slots.map(arrived => if arrived { "." } else { "x" }).join("")
@@ -16,6 +16,8 @@ pub fn strokes(dip: Int, air: Int, count: Int) -> Text {
 pub fn log_of(text: Str) -> PacketLog {
   log_text.parse(text) catch e { panic("{e}") }
 }
+
+pub fn named_log(name: Str, text: Str) -> NamedLog { NamedLog { name, log: log_of(text) } }
 
 pub fn pack(slots: [Bool]) -> PacketLog { log_of(text_of(slots)) }
 
