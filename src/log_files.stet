@@ -25,14 +25,32 @@ const stdin_name = "-"
 
 // Reads standard input if no file is named. A bad log is refused by name if there are several.
 pub fn read_logs(files: [cli.FileOrDash], withhold: Share) -> List<NamedLog> {
+  // Each log is all of its input, and all the logs that were named are read.
+  claim before log_text.parse(parsed) {
+    any io.Reader.read_all(_, _) returned input { parsed == input }
+  }
+
+  claim before read_several(named, share) {
+    files.size >= 2 and identical(named, files) and share == withhold
+  }
+
+  claim if succeeds {
+    if files.size < 2 {
+      result.size == 1 and was_parsed(result[0].log)
+    } else {
+      any read_several(_, _) returned given { identical(result, given) }
+    }
+  }
+
+  claim if log_text.parse failed _ or read_several failed _ { fails }
+  claim succeeds or read_several failed _ or not long_log_was_read()
+
   if files.size < 2 { [read_one(files.first(), withhold)] } else { read_several(files, withhold) }
 }
 
 fn read_one(file: cli.FileOrDash?, withhold: Share) -> NamedLog {
   claim if succeeds { was_parsed(result.log) }
-
-  // 100 packets leave something to learn from, whatever is withheld.
-  claim succeeds or not (any log_text.parse(_) returned given { given.size >= 100 })
+  claim succeeds or not long_log_was_read()
 
   log = log_text.parse(io.reader_or_stdin(file?.path()).read_all())
   if learning_size(log.size, withhold) == 0 { fail TooShort {} }
@@ -61,18 +79,6 @@ fn read_several(files: [cli.FileOrDash], withhold: Share) -> List<NamedLog> {
   }
 
   logs
-}
-
-spec fn was_read(file: cli.FileOrDash, named: NamedLog) -> Bool {
-  named.name == file.text()
-    and was_parsed(named.log)
-    and any read_one_of_several(asked, _) returned given {
-      identical(asked, file) and identical(given, named)
-    }
-}
-
-spec fn was_parsed(log: PacketLog) -> Bool {
-  any log_text.parse(_) returned parsed { identical(parsed, log) }
 }
 
 // Returns the first name that repeats an earlier one.
@@ -106,4 +112,21 @@ fn read_one_of_several(file: cli.FileOrDash, withhold: Share) -> NamedLog {
       Damage(_) | TooShort(_) => fail Refusal { name, reason: "{e}" }
     }
   }
+}
+
+spec fn was_read(file: cli.FileOrDash, named: NamedLog) -> Bool {
+  named.name == file.text()
+    and was_parsed(named.log)
+    and any read_one_of_several(asked, _) returned given {
+      identical(asked, file) and identical(given, named)
+    }
+}
+
+spec fn was_parsed(log: PacketLog) -> Bool {
+  any log_text.parse(_) returned parsed { identical(parsed, log) }
+}
+
+// 100 packets leave something to learn from, whatever is withheld.
+pub spec fn long_log_was_read() -> Bool {
+  any log_text.parse(_) returned given { given.size >= 100 }
 }

@@ -8,12 +8,12 @@ import ./boat_plan { BoatPlan }
 import ./boat_report
 import ./left_out_report { left_out_section, over_limit }
 import ./limits { Delay, Interval, Limits, Percent }
-import ./log_files
+import ./log_files { long_log_was_read }
 import ./log_text
 import ./packet_log { NamedLog }
 import ./plan { Plan }
 import ./report
-import ./roster { LossLimit, Roster }
+import ./roster { LeftOut, LossLimit, Roster }
 import ./stretches { Share }
 
 // Picks the parity layout that would have saved the most readings in a packet-loss log.
@@ -53,113 +53,22 @@ AllLeftOut is Shown {
 const bad_input: u8 = 2
 const lost_output: u8 = 3
 
-spec fn was_asked_for(limits: Limits, withhold: Share) -> Bool {
-  any cli.read<Options>(_, _, _, _, _) returned asked {
-    limits.interval == asked.interval
-      and limits.max_delay == asked.max_delay
-      and limits.max_airtime == asked.max_airtime
-      and withhold == asked.withhold
-  }
-}
-
-// These are all the logs that the command line names, as they were read.
-spec fn were_given(logs: [NamedLog], files: [cli.FileOrDash]) -> Bool {
-  if files.size < 2 {
-    logs.size == 1 and any log_text.parse(_) returned given { identical(logs[0].log, given) }
-  } else {
-    any log_files.read_several(_, _) returned given { identical(logs, given) }
-  }
-}
-
-spec fn none_remain() -> Bool {
-  any Roster.make(_, _, _) returned roster { roster.counted.is_empty() }
-}
-
-spec fn is_whole_report(output: [u8]) -> Bool {
-  any report_on(_, _, _, _) returned written {
-    if Roster.make never called {
-      output == written.bytes
-    } else {
-      any left_out_section(_, _) returned listed { output == listed.bytes + written.bytes }
-    }
-  }
-}
-
 fn main() -> u8 {
-  // The plan is made from all of the input, with the limits that were asked for.
-  claim before log_text.parse(parsed) {
-    any io.Reader.read_all(_, _) returned input { parsed == input }
-  }
-
-  claim before Plan.make(planned, used, share) {
-    (any log_text.parse(_) returned given { identical(planned, given) })
-      and was_asked_for(used, share)
-  }
-
-  claim before report.write(reported, shown, _) {
-    any Plan.make(_, used, _) returned made { identical(reported, made) and shown == used }
-  }
-
-  // So is a boat's. All the logs that were named are read.
-  claim before log_files.read_several(files, share) {
-    files.size >= 2 and any cli.read<Options>(_, _, _, _, _) returned asked {
-      identical(files, asked.logs) and share == asked.withhold
-    }
-  }
-
-  claim before BoatPlan.make(planned, used, share) {
-    was_asked_for(used, share) and any cli.read<Options>(_, _, _, _, _) returned asked {
-      if asked.max_loss is none {
-        any log_files.read_several(_, _) returned given { identical(planned, given) }
-      } else {
-        any Roster.make(_, _, _) returned roster { identical(planned, roster.counted) }
-      }
-    }
-  }
-
-  claim before boat_report.write_boat(reported, shown, _) {
-    any BoatPlan.make(_, used, _) returned made { identical(reported, made) and shown == used }
-  }
-
-  // Every log is held to the loss limit, if one was asked for. Those that remain are reported on
-  // just as they would be if they were the only ones given.
-  claim before Roster.make(logs, limit, share) {
-    any cli.read<Options>(_, _, _, _, _) returned asked {
-      were_given(logs, asked.logs) and asked.max_loss == limit and share == asked.withhold
-    }
-  }
-
-  claim before left_out_section(listed, shown) {
-    any Roster.make(_, limit, _) returned roster { listed == roster.left_out and shown == limit }
-  }
-
-  claim before report_on(logs, used, share, top) {
-    logs.size >= 1
-      and was_asked_for(used, share)
-      and any cli.read<Options>(_, _, _, _, _) returned asked {
-        top == asked.top
-          and if asked.max_loss is none {
-            were_given(logs, asked.logs)
-          } else {
-            any Roster.make(_, _, _) returned roster { identical(logs, roster.counted) }
-          }
-      }
-  }
-
-  // A run that succeeds prints any logs that were left out, that plan's report and nothing else. A
-  // damaged log gets none.
+  // A run that succeeds prints the report that was asked for, and nothing else.
+  claim before make_report(used) { were_asked_for(used) }
   claim if result == 0 { io.printed() is some(printed) and is_whole_report(printed) }
-  claim if log_text.parse failed _ { result == 2 and io.with_stdout never called }
-  claim if log_files.read_several failed _ { result == 2 and io.with_stdout never called }
-  claim if none_remain() { result == 2 and io.with_stdout never called }
 
-  // Any other log gets its report, unless the output is lost. 100 packets leave something to learn
-  // from, whatever is withheld. `read_several` says when a boat is refused.
+  // A damaged log, a refused boat or a loss limit that leaves no log gets no report.
+  claim if log_text.parse failed _ or log_files.read_several failed _ or none_remain() {
+    result == 2 and io.with_stdout never called
+  }
+
+  // Any other long log gets one, unless the output is lost. `read_several` says when it refuses.
   claim result == 0
     or io.with_stdout failed _
     or log_files.read_several failed _
     or none_remain()
-    or not (any log_text.parse(_) returned given { given.size >= 100 })
+    or not long_log_was_read()
 
   options = cli.read<Options>("paddle") catch e { return cli.report(e) }
   output = make_report(options) catch e { return io.report(bad_input, "paddle: {e}") }
@@ -171,6 +80,24 @@ fn main() -> u8 {
 }
 
 fn make_report(options: Options) -> Text {
+  // All the logs that were named are read, and are held to the loss limit if there is one.
+  claim before log_files.read_logs(files, share) {
+    identical(files, options.logs) and share == options.withhold
+  }
+
+  claim before Roster.make(judged, limit, share) {
+    were_read(judged) and options.max_loss == limit and share == options.withhold
+  }
+
+  claim before left_out_section(listed, limit) { were_left_out(listed, limit) }
+
+  // Those that remain are reported on just as they would be if they were the only ones given.
+  claim before report_on(counted, used, share, top) {
+    counted.size >= 1
+      and options.asks_for(used, share, top)
+      and if options.max_loss is none { were_read(counted) } else { were_kept(counted) }
+  }
+
   claim if succeeds { is_whole_report(result.bytes) }
 
   limits = Limits {
@@ -189,8 +116,24 @@ fn make_report(options: Options) -> Text {
 
 // This isn't given the loss limit or the logs that were left out, so they can't change its words.
 fn report_on(take logs: List<NamedLog>, limits: Limits, withhold: Share, top: Rows) -> Text {
-  claim before Plan.make(planned, _, _) {
-    (old logs).size == 1 and identical(planned, (old logs)[0].log)
+  // The plan is for just these logs and options, and the report is that plan's.
+  claim before Plan.make(planned, used, share) {
+    (old logs).size == 1
+      and identical(planned, (old logs)[0].log)
+      and used == limits
+      and share == withhold
+  }
+
+  claim before BoatPlan.make(planned, used, share) {
+    (old logs).size != 1 and identical(planned, old logs) and used == limits and share == withhold
+  }
+
+  claim before report.write(reported, shown, _) {
+    shown == limits and any Plan.make(_, _, _) returned made { identical(reported, made) }
+  }
+
+  claim before boat_report.write_boat(reported, shown, _) {
+    shown == limits and any BoatPlan.make(_, _, _) returned made { identical(reported, made) }
   }
 
   claim if (old logs).size == 1 {
@@ -205,4 +148,55 @@ fn report_on(take logs: List<NamedLog>, limits: Limits, withhold: Share, top: Ro
   }
 
   boat_report.write_boat(BoatPlan.make(logs, limits, withhold), limits, top)
+}
+
+// Each step is only reached through the function whose claims cover it.
+claim never uses log_files.read_logs except [make_report]
+claim never uses Roster.make except [make_report]
+claim never uses left_out_section except [make_report]
+claim never uses report_on except [make_report]
+claim never uses log_text.parse except [log_files.read_logs]
+claim never uses Plan.make except [report_on]
+claim never uses BoatPlan.make except [report_on]
+claim never uses report.write except [report_on]
+claim never uses boat_report.write_boat except [report_on]
+
+// The rest of this file has the terms that the claims use.
+
+spec fn were_asked_for(options: Options) -> Bool {
+  any cli.read<Options>(_, _, _, _, _) returned asked { identical(options, asked) }
+}
+
+spec fn Options.asks_for(self, limits: Limits, withhold: Share, top: Rows) -> Bool {
+  limits.interval == @interval
+    and limits.max_delay == @max_delay
+    and limits.max_airtime == @max_airtime
+    and withhold == @withhold
+    and top == @top
+}
+
+spec fn were_read(logs: [NamedLog]) -> Bool {
+  any log_files.read_logs(_, _) returned given { identical(logs, given) }
+}
+
+spec fn were_kept(logs: [NamedLog]) -> Bool {
+  any Roster.make(_, _, _) returned roster { identical(logs, roster.counted) }
+}
+
+spec fn were_left_out(listed: [LeftOut], max_loss: LossLimit) -> Bool {
+  any Roster.make(_, limit, _) returned roster { listed == roster.left_out and max_loss == limit }
+}
+
+spec fn none_remain() -> Bool {
+  any Roster.make(_, _, _) returned roster { roster.counted.is_empty() }
+}
+
+spec fn is_whole_report(output: [u8]) -> Bool {
+  any report_on(_, _, _, _) returned written {
+    if Roster.make never called {
+      output == written.bytes
+    } else {
+      any left_out_section(_, _) returned listed { output == listed.bytes + written.bytes }
+    }
+  }
 }
