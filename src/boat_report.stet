@@ -14,7 +14,7 @@ import ./wording {
   stroke_rate, totals_of,
 }
 
-pub fn write_boat(plan: BoatPlan, limits: Limits, top: Positive) -> Text {
+pub fn write(plan: BoatPlan, limits: Limits, top: Positive) -> Text {
   boat_advice(plan.learning, plan.comparison, limits, top)
     + "\n"
     + boat_withheld_section(plan.withheld, plan.comparison.together.recommended())
@@ -38,7 +38,7 @@ pub fn boat_keeps_its_advice(
   first_advice = boat_advice(before.learning, before.comparison, limits, top)
   choice = before.comparison.together.recommended()
   last_section = boat_withheld_section(after.withheld, choice)
-  report = write_boat(after, limits, top)
+  report = write(after, limits, top)
   proof_only(report == first_advice + "\n" + last_section)
 }
 

@@ -132,14 +132,14 @@ fn report_on(take logs: List<NamedLog>, limits: Limits, withhold: Share, top: Ro
     shown == limits and any Plan.make(_, _, _) returned made { identical(reported, made) }
   }
 
-  claim before boat_report.write_boat(reported, shown, _) {
+  claim before boat_report.write(reported, shown, _) {
     shown == limits and any BoatPlan.make(_, _, _) returned made { identical(reported, made) }
   }
 
   claim if (old logs).size == 1 {
     any report.write(_, _, _) returned written { result == written }
   } else {
-    any boat_report.write_boat(_, _, _) returned written { result == written }
+    any boat_report.write(_, _, _) returned written { result == written }
   }
 
   if logs.size == 1 {
@@ -147,7 +147,7 @@ fn report_on(take logs: List<NamedLog>, limits: Limits, withhold: Share, top: Ro
     return report.write(Plan.make(log, limits, withhold), limits, top)
   }
 
-  boat_report.write_boat(BoatPlan.make(logs, limits, withhold), limits, top)
+  boat_report.write(BoatPlan.make(logs, limits, withhold), limits, top)
 }
 
 // Each step is only reached through the function whose claims cover it.
@@ -159,7 +159,7 @@ claim never uses log_text.parse except [log_files.read_logs]
 claim never uses Plan.make except [report_on]
 claim never uses BoatPlan.make except [report_on]
 claim never uses report.write except [report_on]
-claim never uses boat_report.write_boat except [report_on]
+claim never uses boat_report.write except [report_on]
 
 // The rest of this file has the terms that the claims use.
 
