@@ -22,11 +22,21 @@ None.
 
 ## Other rules
 
+### Logs and refusals
+- A log's first packet settles its spelling, and comments don't count. A packet that's both in the
+  other spelling and after a tab between packets is refused for its spelling.
+- The line breaks that are refused are a vertical tab, a form feed, and U+0085, U+2028 and U+2029 in
+  UTF-8. A comment may hold anything else, including bytes that aren't UTF-8.
+- A byte order mark at a log's start is skipped. A refusal's column counts bytes.
+- Among several logs, one that can't be read, is damaged or is too short is refused by name, as in
+  `paddle: "b.log": line 2, column 3: expected ...`. Standard input is `"-"` there.
+- A bad log is refused even if `--max-loss` would leave it out.
+
 ### Layouts and stretches
 - The airtime limit is an average over the readings, and no slot ever has more than one parity
   packet.
 - If no layout fits the limits, or none saves a reading, the advice is "No parity", and the exit
-  code is still 0. Layouts that save nothing aren't listed.
+  code is still 0. A boat's tables then have 0 saved. Layouts that save nothing aren't listed.
 - A group whose parity packet was due after its stretch's end saves nothing.
 - The withheld stretch is rounded up to a whole slot. A log that leaves nothing to learn from is
   refused.
@@ -46,19 +56,23 @@ None.
   rates too.
 - A dip of one packet counts, though regular interference can then pass for a stroke, since ignoring
   it would lose real strokes in coarse logs.
+- The correlation is taken at the whole number of slots that's nearest the stroke.
 - A pause of about one stroke counts as paddling, since it looks like a dip that lost nothing.
 
 ### The model
 - A model is reported only if two states explain the log clearly better than independent losses do.
 - A state's share of the time is the model's in the long run, if each state was left at least 30
   times. Otherwise it's that state's share of the learning stretch.
-- A state's mean stay is the time spent in it, divided by the number of times that it was left.
+- A state's mean stay is the time spent in it, divided by the number of times that it was left. A
+  state that the log enters for good shows "never left".
 
-### Percentages and names
-- The airtime limit has at most two decimal places, and is compared exactly, so groups of 3 need
-  33.34. Both it and the loss limit are read by their value, so `50.000` is 50.
+### Percentages, rows and names
+- The airtime and loss limits have at most two decimal places, and are read by their value, so
+  `50.000` is 50. They're compared exactly, so groups of 3 need 33.34, and so does a log that lost
+  one packet in three. The loss limit is from 0 to 100, and a log right at it stays in.
 - Printed percentages are rounded to one place. So a share that's just over the loss limit may be
   shown at the limit, or below it, under `loses`.
+- A boat's rows are in the order given. If just one log remains, it gets a single log's report.
 - In a log's name, the report shows `?` for all that could upset a terminal or a table. Besides the
   control characters, that's U+2028, U+2029, each mark that changes the direction of text, and each
   byte that isn't UTF-8.
