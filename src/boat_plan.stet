@@ -94,7 +94,6 @@ pub proof fn order_only_moves_rows(a: [NamedLog], b: [NamedLog], limits: Limits,
 
   prove identical(logs_of(first.learning), a.map(named => learning_part(named.log, withhold)))
   prove identical(logs_of(second.learning), b.map(named => learning_part(named.log, withhold)))
-  permutation_map(a, b, named => learning_part(named.log, withhold))
   boat_search.order_is_ignored(logs_of(first.learning), logs_of(second.learning), limits)
 }
 

@@ -87,7 +87,6 @@ fn first_repeat(names: [Text]) -> Text? {
 
   var seen = Set<Text>()
   for done, name in names {
-    invariant names[..done].all_distinct(earlier => earlier)
     invariant every earlier: Text { seen.has(earlier) == names[..done].has(earlier) }
 
     if seen.has(name) { return name }

@@ -154,6 +154,7 @@ pub fn parse(file: [u8]) -> PacketLog {
         or (size > 0 and spelling_at(text, earlier) == first_spelling)
     }
 
+    // No packet so far has a tab between it and an earlier one on its line.
     invariant every earlier in 0..at {
       spelling_at(text, earlier) is none or not is_in_later_column(text, earlier)
     }
