@@ -67,7 +67,9 @@ spec fn logs_of(stretches: [NamedStretch]) -> [PacketLog] {
   stretches.map(named => named.stretch.log)
 }
 
-spec fn saved_in(stretches: [NamedStretch]) -> Int { stretches.sum(named => named.stretch.saved) }
+pub spec fn saved_in(stretches: [NamedStretch]) -> Int {
+  stretches.sum(named => named.stretch.saved)
+}
 
 proof fn counts_add_up(stretches: [NamedStretch], choice: Trial?) {
   require every named in stretches { named.stretch.has_exact_count(choice) }

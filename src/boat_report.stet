@@ -121,6 +121,8 @@ fn boat_losses(stretches: [NamedStretch]) -> Text {
 }
 
 fn boat_totals(stretches: [NamedStretch]) -> Totals {
+  claim result.saved == boat_plan.saved_in(stretches)
+
   Totals {
     packets: stretches.sum(named => named.stretch.log.size),
     lost: stretches.sum(named => named.stretch.log.lost_count()),
